@@ -1,0 +1,33 @@
+// What a caller releases: a subsampled Gaussian mechanism, run for some number of steps.
+
+// Each step takes every record with probability `rate` (Poisson sampling), and adds Gaussian noise
+// whose standard deviation is `noise` times the L2 sensitivity.
+pub type Release { pub readonly rate: F64, pub readonly noise: F64, pub readonly steps: Int }
+  claim 0.0 < @rate <= 1.0
+  claim @noise > 0.0 and @noise.is_finite()
+  claim @steps >= 1
+
+pub type InvalidRelease = bad_rate | bad_noise | bad_steps
+
+pub InvalidRelease is Shown {
+  fn text(self) -> Text {
+    match self {
+      :bad_rate => "the sampling rate must be above 0 and at most 1"
+      :bad_noise => "the noise multiplier must be finite and above 0"
+      :bad_steps => "a release must have at least one step"
+    }
+  }
+}
+
+pub fn Release.new(rate: F64, noise: F64, steps: Int) -> Release fails InvalidRelease {
+  claim succeeds == (0.0 < rate <= 1.0 and 0.0 < noise < F64.infinity() and steps >= 1)
+  claim if succeeds {
+    result.rate == rate and result.noise == noise and result.steps == steps
+  }
+
+  // These are negated so that they refuse a NaN too.
+  if not 0.0 < rate <= 1.0 { fail :bad_rate }
+  if not 0.0 < noise < F64.infinity() { fail :bad_noise }
+  if steps < 1 { fail :bad_steps }
+  Release { rate, noise, steps }
+}

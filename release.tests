@@ -1,0 +1,20 @@
+test "a sampling rate outside (0, 1] is refused" {
+  rate = each(0.0, -0.0, -0.5, 1.0 + F64.epsilon(), F64.infinity(), F64.nan())
+  expect Release(rate, 1.0, 1) fails :bad_rate
+}
+
+test "a noise multiplier that isn't a positive number is refused" {
+  expect Release(0.5, each(0.0, -1.0, F64.infinity(), F64.nan()), 1) fails :bad_noise
+}
+
+test "a release with no steps is refused" {
+  expect Release(0.5, 1.0, each(0, -1, Int.min_value())) fails :bad_steps
+}
+
+test "the ends of each range are accepted" {
+  expect Release(
+    each(5e-324, 1.0),
+    each(5e-324, F64.max_value()),
+    each(1, Int.max_value()),
+  ) succeeds
+}
