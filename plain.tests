@@ -1,0 +1,24 @@
+// Slow, plain versions from the literature, which call nothing of the package's.
+
+// Returns ln E[ratio^order] for one step, by the binomial sum that's exact at a whole order.
+pub fn log_moment(rate: F64, noise: F64, order: Int) -> F64 {
+  // The logs of the terms of E[ratio^order] - 1. Those for k = 0 and k = 1 are zero.
+  var terms = List<F64>(), log_choose = F64(order).ln()
+  for k in 2..=order {
+    log_choose += (F64(order - k + 1) / F64(k)).ln()
+    log_missed = if k == order { 0.0 } else { F64(order - k) * (-rate).log1p() }
+    exponent = F64(k * (k - 1)) / (2.0 * noise * noise)
+    terms.push(
+      log_choose + F64(k) * rate.ln() + log_missed + exponent + (-(-exponent).expm1()).ln()
+    )
+  }
+
+  var top = -F64.infinity(), sum = 0.0
+  for term in terms { top = max(top, term) }
+  for term in terms { sum += (term - top).exp() }
+  if top > 100.0 { top + sum.ln() } else { (top.exp() * sum).log1p() }
+}
+
+pub fn is_close(actual: F64, expected: F64, relative_error: F64) -> Bool {
+  actual.is_near(expected, expected.abs() * relative_error)
+}
