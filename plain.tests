@@ -22,3 +22,8 @@ pub fn log_moment(rate: F64, noise: F64, order: Int) -> F64 {
 pub fn is_close(actual: F64, expected: F64, relative_error: F64) -> Bool {
   actual.is_near(expected, expected.abs() * relative_error)
 }
+
+// Returns the epsilon that a divergence gives at one order, by Canonne, Kamath and Steinke.
+pub fn epsilon_at(order: F64, divergence: F64, delta: F64) -> F64 {
+  divergence + (-1.0 / order).log1p() - (delta.ln() + order.ln()) / (order - 1.0)
+}

@@ -1,6 +1,6 @@
-"""Prints the reference values that the tests hold. It needs mpmath.
+"""Prints the reference values that the tests hold. It needs mpmath, and takes some minutes.
 
-It works from the definitions, in 100-digit arithmetic, and shares no method with the package.
+It works from the definitions, in high precision, and shares no method with the package.
 """
 from mpmath import exp, inf, linspace, log, mp, mpf, npdf, nstr, quad
 
@@ -30,4 +30,41 @@ def print_curves():
         print(f"({rate}, {noise}, {order}, {nstr(divergence, 15)}),")
 
 
+def epsilon(releases, delta):
+    """Minimizes the conversion formula by golden-section search over ln(order - 1)."""
+
+    def at(log_power):
+        order = 1 + exp(log_power)
+        total = sum(steps * log_moment(rate, noise, order) for rate, noise, steps in releases)
+        return (total - log(delta) - log(order)) / (order - 1) + log(1 - 1 / order)
+
+    shrink = (mpf(5).sqrt() - 1) / 2
+    low, high = mpf(-6), mpf(7)
+    left, right = high - shrink * (high - low), low + shrink * (high - low)
+    at_left, at_right = at(left), at(right)
+    while high - low > 1e-8:
+        if at_left < at_right:
+            high, right, at_right = right, left, at_left
+            left = high - shrink * (high - low)
+            at_left = at(left)
+        else:
+            low, left, at_left = left, right, at_right
+            right = low + shrink * (high - low)
+            at_right = at(right)
+    return at_left, 1 + exp(left)
+
+
+def print_epsilons():
+    print("releases, delta, epsilon, order")
+    for releases, delta in [
+        ([(256 / 60000, 1.1, 14063)], 1e-5), ([(0.01, 4.0, 10000)], 1e-5), ([(1.0, 1.0, 1)], 1e-5),
+        ([(1e-4, 2.0, 1)], 1e-9), ([(0.5, 0.3, 100)], 0.01), ([(1e-9, 1.0, 10**18)], 1e-12),
+        ([(0.01, 1.1, 1000), (1.0, 20.0, 5), (0.001, 0.7, 300)], 1e-6),
+    ]:
+        with mp.workdps(45):
+            found, order = epsilon(releases, delta)
+        print(f"({releases}, {delta}, {nstr(found, 15)}, {nstr(order, 7)}),")
+
+
 print_curves()
+print_epsilons()

@@ -1,0 +1,88 @@
+// Adds up the Rényi curves of releases, and converts the total to an (epsilon, delta) guarantee.
+
+import extra/dual { Elementary }
+import ./curve
+import ./newton
+import ./release { Release }
+
+pub type Epsilon = F64 where it >= 0.0
+pub type Delta = F64 where 0.0 < it < 1.0
+pub type Order = F64 where 1.0 < it < F64.infinity()
+
+// The releases that share a rate and a noise multiplier, whose curve is worked out only once.
+type Mechanism { rate: F64, noise: F64, steps: i128 }
+
+fn mechanisms_of(releases: [Release]) -> List<Mechanism> {
+  var mechanisms = Map<(u64, u64), Mechanism>()
+  for release in releases {
+    (rate, noise) = (release.rate, release.noise)
+    edit same =
+      mechanisms.get_or_insert((rate.bits(), noise.bits()), Mechanism { rate, noise, steps: 0 })
+    same.steps += release.steps
+  }
+
+  mechanisms.values()
+}
+
+// Here and below, `power` is the order minus 1.
+fn total_divergence<T: Elementary>(mechanisms: [Mechanism], power: T) -> T {
+  var total = power * 0.0
+  for each in mechanisms {
+    total += curve.log_moment(each.rate, each.noise, power) / power * F64(each.steps)
+  }
+
+  total
+}
+
+// Returns the Rényi divergence of the releases together.
+pub fn divergence(releases: [Release], order: Order) -> F64 {
+  total_divergence(mechanisms_of(releases), order - 1.0)
+}
+
+// Returns what has to be added to a divergence to make it an epsilon (Canonne, Kamath and Steinke,
+// 2020, Proposition 12).
+//
+// Their formula dips to ln(1 - delta) at orders near 1 / delta. Keeping it from going negative
+// costs at most that much, and is what makes the plain sum a true bound. At the lowest of the
+// releases' best orders, each divergence is then at most that release's epsilon, and one of those
+// epsilons has room for this term too.
+fn conversion_cost<T: Elementary>(power: T, delta: Delta) -> T {
+  cost = (-power.log1p() - delta.ln()) / power - power.powi(-1).log1p()
+  cost.max(power * 0.0)
+}
+
+// Searches over ln(order - 1), where the formula has one minimum whatever the scale. The orders run
+// from the first float above 1 to past 1 / delta, beyond which epsilon only rises.
+fn search(releases: [Release], delta: Delta) -> newton.Minimum {
+  mechanisms = mechanisms_of(releases)
+  from = F64.epsilon().ln()
+  to = min(-delta.ln(), F64.max_value().ln().floor())
+  newton.minimize(
+    log_power => {
+      power = log_power.exp()
+      total_divergence(mechanisms, power) + conversion_cost(power, delta)
+    },
+    from,
+    to,
+    start: min(2.0, to),  // This is order 8.4, which is about right for a typical training run.
+  )
+}
+
+// Returns the least epsilon that any order gives for the releases together.
+pub fn tightest(releases: [Release], delta: Delta) -> Epsilon {
+  if releases.is_empty() { 0.0 } else { search(releases, delta).value }
+}
+
+// Returns the sum of the epsilons that the releases have when each is taken alone.
+pub fn plain_sum(releases: [Release], delta: Delta) -> Epsilon {
+  var sum: Epsilon = 0.0
+  for release in releases { sum += tightest([release], delta) }
+  sum
+}
+
+// Returns the epsilon to report. The plain sum is lower than the search's answer only by rounding.
+pub fn epsilon(releases: [Release], delta: Delta) -> Epsilon {
+  claim result <= plain_sum(releases, delta)
+
+  min(tightest(releases, delta), plain_sum(releases, delta))
+}

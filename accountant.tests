@@ -1,0 +1,131 @@
+import random
+import ./plain { is_close }
+
+// Each has the releases, a delta, and the epsilon and order from reference/values.py.
+const reference_epsilons: List<(List<(F64, F64, Int)>, Delta, F64, F64)> = [
+  ([(256.0 / 60000.0, 1.1, 14063)], 1e-5, 2.59664191485652, 8.121592),
+  ([(0.01, 4.0, 10000)], 1e-5, 1.0353840019441, 17.21988),
+  ([(1.0, 1.0, 1)], 1e-5, 4.72838698494331, 5.43185),
+  ([(1e-4, 2.0, 1)], 1e-9, 0.210778670353256, 74.28413),
+  ([(0.5, 0.3, 100)], 0.01, 329.941182785142, 1.078005),
+  ([(1e-9, 1.0, 1_000_000_000_000_000_000)], 1e-12, 10.100765007796, 6.476023),
+  ([(0.01, 1.1, 1000), (1.0, 20.0, 5), (0.001, 0.7, 300)], 1e-6, 2.48688434969053, 6.747858),
+]
+
+test "epsilon and its order match a high-precision search" {
+  for (settings, delta, expected, order) in reference_epsilons {
+    releases = settings.map(((rate, noise, steps)) => Release(rate, noise, steps))
+    expect is_close(epsilon(releases, delta), expected, 1e-12)
+    found = search(releases, delta)
+    expect is_close(found.at.exp() + 1.0, order, 1e-6) and found.evaluations <= 25
+  }
+}
+
+test "no releases cost nothing" {
+  expect epsilon([], 1e-5) == 0.0 and plain_sum([], 1e-5) == 0.0 and divergence([], 2.0) == 0.0
+}
+
+test "curves compose by addition" {
+  (a, b) = (Release(0.01, 1.1, 700), Release(1.0, 2.0, 3))
+  expect divergence([b], 4.0) == 3.0 * 4.0 / (2.0 * 2.0 * 2.0)
+  expect is_close(divergence([a, b, a], 4.0), 2.0 * divergence([a], 4.0) + 1.5, 1e-15)
+}
+
+test "steps add past the largest Int" {
+  most = Release(1.0, 1.0, Int.max_value())
+  expect divergence([most, most, most], 2.0) == 3.0 * F64(Int.max_value())
+}
+
+// Returns a number whose power of ten is spread evenly between these two.
+fn spread(edit rng: random.Rng, from: F64, to: F64) -> F64 {
+  10.0.pow(from + (to - from) * rng.float())
+}
+
+fn some_releases(edit rng: random.Rng) -> List<Release> {
+  var releases = List<Release>()
+  for _ in 0..=rng.below(3) {
+    rate = min(spread(edit rng, -7.0, 0.5), 1.0)
+    steps = spread(edit rng, 0.0, 6.0).to_int() else panic("at most a million")
+    releases.push(Release(rate, spread(edit rng, -0.7, 3.0), steps))
+  }
+
+  releases
+}
+
+test "no whole order beats the search, by the plain formulas" (seed: u32) {
+  var rng = random.new(seed)
+  releases = some_releases(edit rng)
+  delta = spread(edit rng, -12.0, -3.0)
+  found = tightest(releases, delta)
+  for order in [2, 3, 4, 6, 8, 12, 16, 24, 32, 64, 128, 256] {
+    var total = 0.0
+    for r in releases {
+      total += F64(r.steps) * plain.log_moment(r.rate, r.noise, order)
+    }
+
+    expect found <= plain.epsilon_at(F64(order), total / F64(order - 1), delta) * (1.0 + 1e-10)
+  }
+}
+
+test "epsilon is the formula's value at one order, and no nearby order gives less" (seed: u32) {
+  var rng = random.new(seed)
+  releases = some_releases(edit rng)
+  delta = spread(edit rng, -12.0, -0.01)
+  found = search(releases, delta)
+  expect found.evaluations < 100
+  for offset in [0.0, -1.0, -0.01, -1e-5, 1e-5, 0.01, 1.0] {
+    order = 1.0 + (found.at + offset).exp()
+    total = divergence(releases, order)
+    there = max(plain.epsilon_at(order, total, delta), total)
+    expect found.value <= there * (1.0 + 1e-6) + 1e-15
+    if offset == 0.0 { expect found.value >= there * (1.0 - 1e-6) - 1e-15 }
+  }
+}
+
+// `epsilon` takes the lower of two numbers, which would hide a search that's wrong.
+test "the search itself stays under the plain sum, and rises with each release" (seed: u32) {
+  var rng = random.new(seed)
+  releases = some_releases(edit rng)
+  delta = spread(edit rng, -12.0, -0.01)
+  found = tightest(releases, delta)
+  expect found <= plain_sum(releases, delta) * (1.0 + 1e-12)
+  expect found >= tightest(releases[1..], delta) * (1.0 - 1e-12)
+}
+
+// Returns the least delta at which one subsampled Gaussian step has this epsilon. It comes from the
+// normal distribution's tails, with no Rényi divergence.
+fn true_delta(rate: F64, noise: F64, epsilon: F64) -> F64 {
+  excess = epsilon.expm1() + rate
+  threshold = noise * (excess / rate).ln() + 0.5 / noise
+  root_two = 2.0.sqrt()
+  (rate * ((threshold - 1.0 / noise) / root_two).erfc() - excess * (threshold / root_two).erfc())
+    / 2.0
+}
+
+test "the guarantee is true of a single step" (seed: u32) {
+  var rng = random.new(seed)
+  (rate, noise) = (min(spread(edit rng, -7.0, 0.5), 1.0), spread(edit rng, -1.0, 3.0))
+  delta = spread(edit rng, -12.0, -0.01)
+  expect true_delta(rate, noise, epsilon([Release(rate, noise, 1)], delta)) <= delta
+}
+
+// Each of these alone has a true epsilon of 0. A plain sum of zeros would be a false guarantee.
+test "releases that are each too small to count still add up" {
+  releases = List.filled(100, Release(1.0, 100.0, 1))
+  expect true_delta(1.0, 100.0, 0.0) < 0.01 and true_delta(1.0, 10.0, 0.0) > 0.01
+  expect true_delta(1.0, 10.0, epsilon(releases, 0.01)) <= 0.01
+  expect epsilon(releases, 0.01) == tightest(releases, 0.01)
+}
+
+test "every extreme gives an epsilon that falls with more noise" {
+  rate = each(5e-324, 1e-150, 1e-8, 0.5, 1.0 - 1e-16, 1.0)
+  delta = each(5e-324, 1e-30, 1e-5, 1.0 - 1e-16)
+  steps = each(1, Int.max_value())
+  var previous = F64.infinity()
+  for noise in [5e-324, 1e-150, 1e-7, 0.01, 0.1, 1.0, 1e4, 1e12, 1e150, F64.max_value()] {
+    found = search([Release(rate, noise, steps)], delta)
+    expect 0.0 <= found.value <= previous and found.evaluations < 100
+    expect found.value.is_finite() or noise <= 1e-150
+    previous = found.value
+  }
+}
