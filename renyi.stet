@@ -3,10 +3,14 @@
 pub module
 
 import ./accountant
+import ./ledger
 import ./release
 
 pub type Release = release.Release
 pub type InvalidRelease = release.InvalidRelease
+pub type Ledger = ledger.Ledger
+pub type Reservation = ledger.Reservation
+pub type OverBudget = ledger.OverBudget
 pub type Epsilon = accountant.Epsilon
 pub type Delta = accountant.Delta
 pub type Order = accountant.Order

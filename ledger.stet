@@ -1,0 +1,81 @@
+// A record of releases, kept within a budget.
+
+import ./accountant { Delta, Epsilon }
+import ./release { Release }
+
+// The entries together are (spent, delta)-private. A ledger can't be copied, since each copy could
+// spend the whole budget.
+pub unique type Ledger {
+  pub readonly budget: Epsilon,
+  pub readonly delta: Delta,
+  // The releases that have been committed, oldest first.
+  pub readonly entries: List<Release> = [],
+  // The releases that are reserved, and haven't been committed or cancelled yet.
+  pub readonly pending: List<Release> = [],
+  pub readonly spent: Epsilon = 0.0,
+  // The sum of the entries' own epsilons.
+  pub readonly plain_sum: Epsilon = 0.0,
+  // The sum of the entries' steps. No list of Ints can overflow it.
+  pub readonly steps: i128 = 0,
+}
+
+// Holds a release's share of the budget. Every path has to pass it to `commit` or `cancel`, on the
+// ledger that it came from.
+pub unique type Reservation { pub readonly release: Release } must finish
+
+// `needed` is the epsilon of the entries, the pending releases and the refused one together.
+pub data OverBudget { needed: Epsilon, budget: Epsilon }
+
+pub OverBudget is Shown {
+  fn text(self) -> Text {
+    "the release would take epsilon to {@needed}, over the budget of {@budget}"
+  }
+}
+
+pub fn Ledger.new(budget: Epsilon, delta: Delta) -> Ledger { Ledger { budget, delta } }
+
+// Returns the epsilon that would be spent if this release and all the pending ones were committed.
+pub fn Ledger.needed_for(self, release: Release) -> Epsilon {
+  accountant.tightest(@entries + @pending + [release], @delta)
+}
+
+// Sets aside room for a release. Call this before the release runs.
+pub fn Ledger.reserve(edit self, release: Release) -> Reservation fails OverBudget {
+  needed = @needed_for(release)
+  if needed > @budget { fail OverBudget { needed, budget: @budget } }
+  @pending.push(release)
+  Reservation { release }
+}
+
+// Records a release that has run. It can't be refused, since the privacy is already spent.
+pub fn Ledger.commit(edit self, take reservation: Reservation) {
+  require @pending.has(reservation.release)
+
+  Reservation { release } = take reservation
+  remove_last(edit @pending, release)
+  @entries.push(release)
+  @steps += release.steps
+  @plain_sum += accountant.tightest([release], @delta)
+
+  // Three bounds are true of the entries: the search's, the plain sum, and the budget, which
+  // `reserve` checked for these releases and perhaps more. In exact arithmetic the first is the
+  // lowest and never falls, so the other comparisons only keep rounding from showing.
+  searched = accountant.tightest(@entries, @delta)
+  @spent = max(@spent, min(searched, min(@plain_sum, @budget)))
+}
+
+// Gives back the room of a release that published nothing.
+pub fn Ledger.cancel(edit self, take reservation: Reservation) {
+  require @pending.has(reservation.release)
+
+  Reservation { release } = take reservation
+  remove_last(edit @pending, release)
+}
+
+// Equal releases are interchangeable. Taking the last lets `cancel` undo `reserve` exactly.
+fn remove_last(edit pending: List<Release>, release: Release) {
+  require pending.has(release)
+
+  at = pending.find_last_where(each => each == release) else panic("the release is pending")
+  _ = pending.remove(at)
+}

@@ -1,0 +1,86 @@
+// These see only what a user of the package does.
+
+import renyi { Ledger, OverBudget, Release }
+
+// Alone, this has an epsilon of 1.04. Two have 1.51, and three 1.89.
+fn training() -> Release {
+  Release(0.01, 4.0, 10_000) catch _ { panic("it's valid") }
+}
+
+fn contents(ledger: Ledger) -> (List<Release>, List<Release>, F64, F64, i128) {
+  (ledger.entries, ledger.pending, ledger.spent, ledger.plain_sum, ledger.steps)
+}
+
+fn record(edit ledger: Ledger, release: Release) { ledger.commit(ledger.reserve(release)) }
+
+test "a reservation spends nothing until it's committed" {
+  var ledger = Ledger(2.0, 1e-5)
+  reservation = ledger.reserve(training())
+  expect contents(ledger) == ([], [training()], 0.0, 0.0, 0)
+  ledger.commit(take reservation)
+  expect ledger.entries == [training()] and ledger.pending.is_empty() and ledger.steps == 10_000
+  expect ledger.spent.is_near(1.0353840019441, 1e-12) and ledger.plain_sum == ledger.spent
+}
+
+test "releases fit in a budget that their plain sum would break" {
+  var ledger = Ledger(2.0, 1e-5)
+  for _ in 0..3 { record(edit ledger, training()) }
+  expect ledger.spent == renyi.epsilon([Release(0.01, 4.0, 30_000)], 1e-5)
+  expect ledger.spent < 2.0 and ledger.plain_sum > 3.1
+}
+
+test "cancelling leaves the ledger as it was" {
+  var ledger = Ledger(2.0, 1e-5)
+  record(edit ledger, training())
+  before = contents(ledger)
+  ledger.cancel(ledger.reserve(training()))
+  expect contents(ledger) == before
+}
+
+test "a refusal says what was needed, and leaves the ledger as it was" {
+  var ledger = Ledger(1.2, 1e-5)
+  record(edit ledger, training())
+  before = contents(ledger)
+  needed = renyi.epsilon([training(), training()], 1e-5)
+  refusal: OverBudget? = {
+    record(edit ledger, training())
+    none
+  } catch e {
+    e
+  }
+
+  expect refusal == OverBudget { needed, budget: 1.2 }
+  expect contents(ledger) == before
+  expect "{OverBudget { needed: 1.5, budget: 1.2 }}"
+    == "the release would take epsilon to 1.5, over the budget of 1.2"
+}
+
+test "a pending release holds its room until it's cancelled" {
+  var ledger = Ledger(1.2, 1e-5)
+  first = ledger.reserve(training())
+  expect record(edit ledger, training()) fails OverBudget { .. }
+  ledger.cancel(take first)
+  expect record(edit ledger, training()) succeeds
+}
+
+test "a budget can be spent to the last digit, and no further" {
+  needed = renyi.epsilon([training()], 1e-5)
+  var exact = Ledger(needed, 1e-5), short = Ledger(needed.nextafter(0.0), 1e-5)
+  record(edit exact, training())
+  expect exact.spent == needed
+  expect record(edit short, training()) fails OverBudget { .. }
+}
+
+test "steps add past the largest Int" {
+  var ledger = Ledger(1.0, 1e-5)
+  for _ in 0..3 { record(edit ledger, Release(1e-12, 2.0, Int.max_value())) }
+  expect ledger.steps == 3 * i128(Int.max_value())
+}
+
+test "only an infinite budget has room for a release with next to no noise" {
+  bare = Release(0.5, 1e-200, 1)
+  var limited = Ledger(F64.max_value(), 1e-5), unlimited = Ledger(F64.infinity(), 1e-5)
+  expect record(edit limited, bare) fails OverBudget { .. }
+  record(edit unlimited, bare)
+  expect unlimited.spent == F64.infinity()
+}
