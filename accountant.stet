@@ -69,15 +69,34 @@ fn search(releases: [Release], delta: Delta) -> newton.Minimum {
 }
 
 // Returns the least epsilon that any order gives for the releases together.
-pub fn tightest(releases: [Release], delta: Delta) -> Epsilon {
+pub fn tightest(releases: [Release], delta: Delta) -> F64 {
   if releases.is_empty() { 0.0 } else { search(releases, delta).value }
 }
 
 // Returns the sum of the epsilons that the releases have when each is taken alone.
 pub fn plain_sum(releases: [Release], delta: Delta) -> Epsilon {
+  claim identical(result, sum_of_epsilons(releases, delta))
+
   var sum: Epsilon = 0.0
-  for release in releases { sum += tightest([release], delta) }
+  for at, release in releases {
+    invariant identical(sum, sum_of_epsilons(releases[..at], delta))
+
+    sum += tightest([release], delta)
+  }
+
   sum
+}
+
+pub spec fn sum_of_epsilons(releases: [Release], delta: Delta) -> F64 {
+  last = releases.last() else return 0.0
+  sum_of_epsilons(releases[..releases.size - 1], delta) + tightest([last], delta)
+}
+
+pub proof fn sum_with_one_more(releases: [Release], next: Release, delta: Delta) {
+  claim identical(
+    sum_of_epsilons(releases + [next], delta),
+    sum_of_epsilons(releases, delta) + tightest([next], delta),
+  )
 }
 
 // Returns the epsilon to report. The plain sum is lower than the search's answer only by rounding.

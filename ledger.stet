@@ -18,6 +18,15 @@ pub unique type Ledger {
   // The sum of the entries' steps. No list of Ints can overflow it.
   pub readonly steps: i128 = 0,
 }
+  claim @spent <= @budget
+  claim @spent <= @plain_sum
+  claim identical(@plain_sum, accountant.sum_of_epsilons(@entries, @delta))
+  claim @steps == @entries.sum(entry => entry.steps)
+  // Nothing that was committed is left out of the reported epsilon.
+  claim @spent >= min(accountant.tightest(@entries, @delta), min(@plain_sum, @budget))
+  claim every method {
+    @spent >= old @spent and @budget == old @budget and @delta == old @delta
+  }
 
 // Holds a release's share of the budget. Every path has to pass it to `commit` or `cancel`, on the
 // ledger that it came from.
@@ -32,7 +41,12 @@ pub OverBudget is Shown {
   }
 }
 
-pub fn Ledger.new(budget: Epsilon, delta: Delta) -> Ledger { Ledger { budget, delta } }
+pub fn Ledger.new(budget: Epsilon, delta: Delta) -> Ledger {
+  claim result.budget == budget and result.delta == delta and result.spent == 0.0
+  claim result.entries.is_empty() and result.pending.is_empty()
+
+  Ledger { budget, delta }
+}
 
 // Returns the epsilon that would be spent if this release and all the pending ones were committed.
 pub fn Ledger.needed_for(self, release: Release) -> Epsilon {
@@ -41,6 +55,15 @@ pub fn Ledger.needed_for(self, release: Release) -> Epsilon {
 
 // Sets aside room for a release. Call this before the release runs.
 pub fn Ledger.reserve(edit self, release: Release) -> Reservation fails OverBudget {
+  claim succeeds
+    == (accountant.tightest(old @entries + old @pending + [release], @delta) <= @budget)
+  claim if fails { identical(self, old self) }
+  claim if succeeds {
+    result.release == release and @pending == old @pending + [release]
+  }
+
+  claim @has_record_of(old self)
+
   needed = @needed_for(release)
   if needed > @budget { fail OverBudget { needed, budget: @budget } }
   @pending.push(release)
@@ -51,22 +74,31 @@ pub fn Ledger.reserve(edit self, release: Release) -> Reservation fails OverBudg
 pub fn Ledger.commit(edit self, take reservation: Reservation) {
   require @pending.has(reservation.release)
 
+  claim @entries == old @entries + [old reservation.release]
+  claim is_permutation(@pending + [old reservation.release], old @pending)
+  claim @spent <= max(old @spent, accountant.tightest(@entries, @delta))
+
   Reservation { release } = take reservation
   remove_last(edit @pending, release)
   @entries.push(release)
   @steps += release.steps
-  @plain_sum += accountant.tightest([release], @delta)
+  alone: Epsilon = accountant.tightest([release], @delta)
+  @plain_sum += alone
+  proof accountant.sum_with_one_more(old @entries, release, @delta)
 
   // Three bounds are true of the entries: the search's, the plain sum, and the budget, which
   // `reserve` checked for these releases and perhaps more. In exact arithmetic the first is the
   // lowest and never falls, so the other comparisons only keep rounding from showing.
-  searched = accountant.tightest(@entries, @delta)
+  searched: Epsilon = accountant.tightest(@entries, @delta)
   @spent = max(@spent, min(searched, min(@plain_sum, @budget)))
 }
 
 // Gives back the room of a release that published nothing.
 pub fn Ledger.cancel(edit self, take reservation: Reservation) {
   require @pending.has(reservation.release)
+
+  claim @has_record_of(old self)
+  claim is_permutation(@pending + [old reservation.release], old @pending)
 
   Reservation { release } = take reservation
   remove_last(edit @pending, release)
@@ -78,4 +110,12 @@ fn remove_last(edit pending: List<Release>, release: Release) {
 
   at = pending.find_last_where(each => each == release) else panic("the release is pending")
   _ = pending.remove(at)
+}
+
+// Whether the two differ at most in what's pending.
+spec fn Ledger.has_record_of(self, other: Ledger) -> Bool {
+  @entries == other.entries
+    and @spent == other.spent
+    and @plain_sum == other.plain_sum
+    and @steps == other.steps
 }
