@@ -17,7 +17,15 @@ pub unique type Ledger {
   pub readonly plain_sum: Epsilon = 0.0,
   // The sum of the entries' steps. No list of Ints can overflow it.
   pub readonly steps: i128 = 0,
+  // The releases that `reserve` last found to fit in the budget together.
+  approved: ProofOnly<List<Release>> = proof_only([]),
 }
+  // Whatever has run or may yet run is part of one list of releases that fits in the budget. This
+  // doesn't rely on `spent`, which `commit` caps.
+  claim accountant.tightest(@approved, @delta) <= @budget
+  claim every release: Release {
+    copies(@entries, release) + copies(@pending, release) <= copies(@approved, release)
+  }
   claim @spent <= @budget
   claim @spent <= @plain_sum
   claim identical(@plain_sum, accountant.sum_of_epsilons(@entries, @delta))
@@ -66,14 +74,13 @@ pub fn Ledger.reserve(edit self, release: Release) -> Reservation fails OverBudg
 
   needed = @needed_for(release)
   if needed > @budget { fail OverBudget { needed, budget: @budget } }
+  @approved = proof_only(@entries + @pending + [release])
   @pending.push(release)
   Reservation { release }
 }
 
 // Records a release that has run. It can't be refused, since the privacy is already spent.
 pub fn Ledger.commit(edit self, take reservation: Reservation) {
-  require @pending.has(reservation.release)
-
   claim @entries == old @entries + [old reservation.release]
   claim is_permutation(@pending + [old reservation.release], old @pending)
   claim @spent <= max(old @spent, accountant.tightest(@entries, @delta))
@@ -95,10 +102,11 @@ pub fn Ledger.commit(edit self, take reservation: Reservation) {
 
 // Gives back the room of a release that published nothing.
 pub fn Ledger.cancel(edit self, take reservation: Reservation) {
-  require @pending.has(reservation.release)
-
   claim @has_record_of(old self)
   claim is_permutation(@pending + [old reservation.release], old @pending)
+  claim if (old @pending).last() == old reservation.release {
+    @pending + [old reservation.release] == old @pending
+  }
 
   Reservation { release } = take reservation
   remove_last(edit @pending, release)
@@ -106,16 +114,19 @@ pub fn Ledger.cancel(edit self, take reservation: Reservation) {
 
 // Equal releases are interchangeable. Taking the last lets `cancel` undo `reserve` exactly.
 fn remove_last(edit pending: List<Release>, release: Release) {
-  require pending.has(release)
-
-  at = pending.find_last_where(each => each == release) else panic("the release is pending")
+  at = pending.find_last_where(each => each == release)
+    else panic("this reservation is from another ledger")
   _ = pending.remove(at)
 }
 
 // Whether the two differ at most in what's pending.
-spec fn Ledger.has_record_of(self, other: Ledger) -> Bool {
+pub spec fn Ledger.has_record_of(self, other: Ledger) -> Bool {
   @entries == other.entries
     and @spent == other.spent
     and @plain_sum == other.plain_sum
     and @steps == other.steps
+}
+
+spec fn copies(releases: [Release], release: Release) -> Int {
+  releases.count(each => each == release)
 }
