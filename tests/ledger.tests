@@ -1,6 +1,6 @@
 // These see only what a user of the package does.
 
-import renyi { Ledger, OverBudget, Release }
+import renyi { Ledger, OverBudget, Release, Reservation }
 
 // Alone, this has an epsilon of 1.04. Two have 1.51, and three 1.89.
 fn training() -> Release {
@@ -83,4 +83,19 @@ test "only an infinite budget has room for a release with next to no noise" {
   expect record(edit limited, bare) fails OverBudget { .. }
   record(edit unlimited, bare)
   expect unlimited.spent == F64.infinity()
+}
+
+// The curves are added in another order than `reserve` used, so their sum rounds differently.
+test "a full budget holds when its releases are committed in reverse" {
+  steps = each(1..20)
+  releases = [1.0, 1.1, 1.2, 1.3, 1.4].map(noise => Release(0.01, noise, steps))
+  var ledger = Ledger(renyi.epsilon(releases, 1e-5), 1e-5), open = List<Reservation>()
+  for release in releases {
+    open.push(ledger.reserve(release) catch _ { panic("they all fit") })
+  }
+
+  open.reverse()
+  for reservation in take open { ledger.commit(take reservation) }
+  expect ledger.entries == releases.reversed()
+  expect ledger.budget * (1.0 - 1e-14) <= ledger.spent <= ledger.budget
 }

@@ -1,0 +1,26 @@
+// Several jobs share one ledger, and run at the same time.
+
+import renyi { Ledger, Release }
+import tasks
+
+shared port Shared = Ledger { reserve, commit, cancel, needed_for }
+
+// Returns whether the job published its release.
+fn run_job(release: Release, works: Bool) -> Bool {
+  reservation = Shared.reserve(release) catch _ { return false }
+  _ = tasks.sleep(1s)
+  if works { Shared.commit(take reservation) } else { Shared.cancel(take reservation) }
+  works
+}
+
+test "jobs that run at once can't share the same room in the budget"
+    with Shared = Ledger(2.0, 1e-5) {
+  release = Release(0.01, 4.0, 10_000)  // Three of these fit.
+  simulate(only: [], () => {
+    // These fail, and have to give back all that they held.
+    expect tasks.map_index(4, _ => run_job(release, works: false)).all(published => not published)
+    expect tasks.map_index(5, _ => run_job(release, works: true)).count(published => published) == 3
+  })
+
+  expect Shared.needed_for(release) == renyi.epsilon(List.filled(4, release), 1e-5)
+}
