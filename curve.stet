@@ -35,7 +35,9 @@ pub fn log_moment<T: Elementary>(rate: F64, noise: F64, power: T) -> T {
   unsampled = (power * shift) * ((power + 1.0) * shift) * 0.5
   if rate == 1.0 { return unsampled }
   if shift > separating_shift {
-    return log_mixture(rate, power * (-rate).log1p(), unsampled + power * rate.ln())
+    // `power` is factored out, or two overflows of opposite signs would make a NaN.
+    present = power * ((power + 1.0) * shift * shift * 0.5 + rate.ln())
+    return log_mixture(rate, power * (-rate).log1p(), present)
   }
 
   // The second is an upper bound, by convexity, so it never understates the loss.

@@ -62,3 +62,12 @@ test "dual numbers give the curve's slope and curvature" {
   expect is_close(slope, (above - below) / (2.0 * gap), 1e-5)
   expect is_close(curvature, (above - 2.0 * at + below) / (gap * gap), 1e-4)
 }
+
+test "a moment that overflows is infinite, and not a NaN" {
+  expect log_moment(3e-250, 0.013, 5.5e305) == F64.infinity()
+  for rate in [5e-324, 1e-250, 0.5, 1.0] {
+    for noise in [5e-324, 0.013, 1.0, 1e100] {
+      expect log_moment(rate, noise, F64.max_value()) == F64.infinity()
+    }
+  }
+}
