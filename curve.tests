@@ -1,4 +1,3 @@
-import arrays
 import extra/dual
 import ./plain { is_close }
 
@@ -56,7 +55,9 @@ test "dual numbers give the curve's slope and curvature" {
   (rate, noise, power) =
     each((0.01, 1.1, 6.3), (0.01, 1.1, 11.7), (0.2, 0.01, 1e-3), (1.0, 2.0, 3.0))
   gap = power * 1e-4
-  [below, at, above] = arrays.map([-gap, 0.0, gap], by => log_moment(rate, noise, power + by))
+  below = log_moment(rate, noise, power - gap)
+  at = log_moment(rate, noise, power)
+  above = log_moment(rate, noise, power + gap)
   slope = dual.derivative(p => log_moment(rate, noise, p), power)
   curvature = dual.derivative(p => dual.derivative(q => log_moment(rate, noise, q), p), power)
   expect is_close(slope, (above - below) / (2.0 * gap), 1e-5)

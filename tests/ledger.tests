@@ -1,6 +1,8 @@
 // These see only what a user of the package does.
 
 import renyi { Ledger, OverBudget, Release, Reservation }
+import sim
+import tasks
 
 // Alone, this has an epsilon of 1.04. Two have 1.51, and three 1.89.
 fn training() -> Release {
@@ -98,4 +100,14 @@ test "a full budget holds when its releases are committed in reverse" {
   for reservation in take open { ledger.commit(take reservation) }
   expect ledger.entries == releases.reversed()
   expect ledger.budget * (1.0 - 1e-14) <= ledger.spent <= ledger.budget
+}
+
+test "a ledger that isn't holding a release panics rather than commit or cancel it" {
+  sim.allow_panics(1)
+  commits = each(true, false)
+  expect tasks.isolated(() => {
+    var ours = Ledger(2.0, 1e-5), theirs = Ledger(2.0, 1e-5)
+    reservation = theirs.reserve(training())
+    if commits { ours.commit(take reservation) } else { ours.cancel(take reservation) }
+  }) fails tasks.StopReport { .. }
 }

@@ -1,0 +1,24 @@
+// Fills long ledgers with the built package, and compares each with the same steps taken at once.
+
+import renyi { Ledger, Release }
+
+type Mismatch { spent: F64, expected: F64 }
+
+fn release_of(kind: Int, steps: Int) -> Release { Release(0.01, 1.0 + F64(kind) / 100.0, steps) }
+
+fn fill(kinds: Int, rounds: Int) {
+  var ledger = Ledger(100.0, 1e-5), merged = List<Release>()
+  for kind in 0..kinds {
+    for _ in 0..rounds { ledger.commit(ledger.reserve(release_of(kind, 10))) }
+    merged.push(release_of(kind, 10 * rounds))
+  }
+
+  expected = renyi.epsilon(merged, 1e-5)
+  if ledger.spent != expected { fail Mismatch { spent: ledger.spent, expected } }
+  Console.print("{ledger.entries.size} releases of {kinds} kinds cost {ledger.spent}")
+}
+
+fn main() {
+  fill(kinds: 3, rounds: 2000)
+  fill(kinds: 150, rounds: 1)
+}
