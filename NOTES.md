@@ -1,5 +1,15 @@
 # Notes
 
+## Open questions
+- **Is the plain sum meant to be a guarantee at delta?** In general, n releases at (epsilon, delta)
+  each only add up at n times delta, so capping at the plain sum could report a false bound. Here a
+  release's own epsilon is its Rényi bound, and the conversion never gives less than the divergence.
+  That makes the plain sum a true bound at the same delta (see `conversion_cost`), and loosens an
+  epsilon by at most -ln(1 - delta), which is about delta.
+- **May a release's settings depend on earlier releases' outputs?** We assume not, though its query
+  may. The order is chosen afresh for each total, as the spec asks. The known guarantee for settings
+  that are chosen adaptively needs an order that's fixed in advance.
+
 ## Rules that must always hold
 1. The epsilon that I'm told is a true bound on what my releases spent, and the tightest that any
    order gives.
@@ -10,3 +20,15 @@
    nothing, and I can't forget to do one or the other.
 6. A release with no steps, or with a sampling rate outside (0, 1], is refused.
 7. My step counts add up exactly, with no overflow.
+
+## Other rules
+- "Tightest" means by the conversion of Canonne, Kamath and Steinke, over every order from the first
+  float above 1.
+- A release that takes epsilon exactly to the budget is allowed.
+- An infinite budget refuses nothing. An epsilon or a divergence whose working overflows is infinite.
+- Steps are totalled in 128 bits, so no release is refused for the size of the total.
+- Where order / noise is in the millions, `divergence` may return an upper bound and not the exact
+  value.
+- Reservations can be finished in any order, and entries are listed in the order of their commits.
+- Reservations of equal releases are interchangeable, even between ledgers that both hold one.
+- A ledger can't be copied or saved. To rebuild one, reserve and commit its entries again.

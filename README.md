@@ -1,3 +1,77 @@
 # renyi
 
-A privacy ledger for subsampled Gaussian releases, as a Stet package. SPEC.md describes it.
+A Stet package that tracks the privacy spent by subsampled Gaussian releases, such as DP-SGD
+training runs. It adds up their Rényi curves, and finds the tightest epsilon for your delta by
+Newton steps over the order. That's usually far less than the plain sum of their epsilons.
+
+Add it to a project with `stet add DIR privacy/renyi`, where DIR is this folder. Reserve each
+release before it runs, and then commit it, or cancel it if the job published nothing. A path that
+does neither doesn't compile.
+
+```stet
+import privacy/renyi { Ledger, Release }
+
+fn train() { Console.print("training") }  // Your job goes here.
+
+fn main() {
+  var ledger = Ledger(budget: 3.0, delta: 1e-5)
+  release = Release(rate: 0.005, noise: 1.1, steps: 3000)
+  for _ in 0..4 {
+    reservation = ledger.reserve(release)  // A fifth would fail with OverBudget.
+    train()
+    ledger.commit(take reservation)
+  }
+
+  Console.print(ledger.spent.to_fixed(2))  // 2.84
+  Console.print(ledger.plain_sum.to_fixed(2))  // 5.57
+}
+```
+
+demo/main.stet also handles a crashed job and a refusal. Run it with `stet run demo/main.stet`.
+
+| Call | What it does |
+|-|-|
+| `Release(rate, noise, steps)` | Describes a release. It fails with `InvalidRelease` unless the rate is in (0, 1], the noise multiplier is finite and above 0, and there's at least one step. |
+| `Ledger(budget, delta)` | Makes an empty ledger, whose budget is an epsilon. |
+| `ledger.reserve(release)` | Returns a `Reservation`, or fails with `OverBudget`. Pending reservations count against the budget. |
+| `ledger.commit(take reservation)` | Records the release. It's never refused. |
+| `ledger.cancel(take reservation)` | Gives the room back. |
+| `ledger.needed_for(release)` | Returns the epsilon that `reserve` would compare with the budget. |
+| `ledger.spent`, `.delta` | The (epsilon, delta) guarantee of all that's committed. |
+| `ledger.entries`, `.pending`, `.steps`, `.plain_sum`, `.budget` | The rest of the record, to read only. |
+| `renyi.epsilon(releases, delta)` | Returns the epsilon of any list of releases, such as `ledger.entries` at another delta. |
+| `renyi.plain_sum(releases, delta)` | Returns the sum of their own epsilons. |
+| `renyi.divergence(releases, order)` | Returns their total Rényi curve at one order. |
+
+An `Epsilon` is at least 0, a `Delta` is between 0 and 1, and an `Order` is finite and above 1.
+Passing anything else panics, so check a number from outside first, as in `renyi.Delta.of(x)`.
+
+The guarantee is about adding or removing one record. It assumes that each step samples every record
+independently, that the noise's standard deviation is `noise` times the L2 sensitivity, and that
+releases' settings aren't chosen from earlier releases' outputs (see NOTES.md).
+
+A ledger is kept in memory. Reserving and committing a release takes about 0.2 ms, plus about 0.1 ms
+for each different rate and noise multiplier in the ledger, and 0.05 ms for each thousand entries.
+
+## What's proved
+- A release is refused exactly when its rate, noise multiplier or steps are out of range.
+- A reservation is granted exactly when the search's epsilon for it, the entries and the pending
+  releases together is within the budget. All that's committed or pending is always part of one list
+  of releases that passed that test.
+- `spent` never exceeds the budget, never exceeds the plain sum of the entries' epsilons, and never
+  decreases. `renyi.epsilon` never exceeds the plain sum either. These hold because the code takes
+  the lower or higher of those numbers and the search's answer. That this only ever corrects
+  rounding is tested.
+- Committing appends exactly the reserved release, and ends one reservation.
+- A refused reservation changes nothing. Cancelling ends one reservation and changes nothing else,
+  so reserving and then cancelling leaves the ledger as it was.
+- `steps` is the exact sum of the entries' steps.
+
+## What's only tested
+The numbers themselves aren't proved: that the curve is right, that the search finds the best order,
+and so that the epsilon is a true guarantee. They're compared with high-precision values from
+reference/values.py (to 12 digits), with the binomial formula at whole orders, and with the exact
+privacy loss of a single step. Tests also cover the ends of each range, and jobs that share a ledger.
+
+It's checked at run time that an epsilon isn't negative or a NaN, and that a reservation's release
+is pending in the ledger that it's given to. Either would be a panic.
