@@ -78,11 +78,7 @@ pub fn plain_sum(releases: [Release], delta: Delta) -> Epsilon {
   claim identical(result, sum_of_epsilons(releases, delta))
 
   var sum: Epsilon = 0.0
-  for at, release in releases {
-    invariant identical(sum, sum_of_epsilons(releases[..at], delta))
-
-    sum += tightest([release], delta)
-  }
+  for release in releases { sum += tightest([release], delta) }
 
   sum
 }

@@ -19,7 +19,7 @@ const separating_shift = 64.0
 // The integrand is negligible this far beyond its outermost peaks.
 const tail = 12.0
 
-// A cell is left out of the integral if its integrand is under exp(-cutoff) of the sum so far.
+// A term that's under exp(-cutoff) of a sum is lost in rounding, so it can be left out.
 const cutoff = 40.0
 
 // exp of anything under this is zero.

@@ -2,7 +2,7 @@
 
 import renyi { Ledger, Release }
 
-type Mismatch { spent: F64, expected: F64 }
+data Mismatch { spent: F64, expected: F64 }
 
 fn release_of(kind: Int, steps: Int) -> Release { Release(0.01, 1.0 + F64(kind) / 100.0, steps) }
 
