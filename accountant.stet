@@ -98,6 +98,7 @@ pub proof fn sum_with_one_more(releases: [Release], next: Release, delta: Delta)
 // Returns the epsilon to report. The plain sum is lower than the search's answer only by rounding.
 pub fn epsilon(releases: [Release], delta: Delta) -> Epsilon {
   claim result <= plain_sum(releases, delta)
+  claim result == min(tightest(releases, delta), plain_sum(releases, delta))
 
   min(tightest(releases, delta), plain_sum(releases, delta))
 }

@@ -1,5 +1,6 @@
 import random
 import ./plain { is_close }
+import ./samples { some_releases, spread }
 
 // Each has the releases, a delta, and the epsilon and order from reference/values.py.
 const reference_epsilons: List<(List<(F64, F64, Int)>, Delta, F64, F64)> = [
@@ -34,22 +35,6 @@ test "curves compose by addition" {
 test "steps add past the largest Int" {
   most = Release(1.0, 1.0, Int.max_value())
   expect divergence([most, most, most], 2.0) == 3.0 * F64(Int.max_value())
-}
-
-// Returns a number whose power of ten is spread evenly between these two.
-fn spread(edit rng: random.Rng, from: F64, to: F64) -> F64 {
-  10.0.pow(from + (to - from) * rng.float())
-}
-
-fn some_releases(edit rng: random.Rng) -> List<Release> {
-  var releases = List<Release>()
-  for _ in 0..=rng.below(3) {
-    rate = min(spread(edit rng, -7.0, 0.5), 1.0)
-    steps = spread(edit rng, 0.0, 6.0).to_int() else panic("at most a million")
-    releases.push(Release(rate, spread(edit rng, -0.7, 3.0), steps))
-  }
-
-  releases
 }
 
 test "no whole order beats the search, by the plain formulas" (seed: u32) {

@@ -24,16 +24,21 @@ pub type Order = accountant.Order
 // Returns the tightest epsilon at which the releases together are (epsilon, delta)-private.
 pub fn epsilon(releases: [Release], delta: Delta) -> Epsilon {
   claim result <= plain_sum(releases, delta)
+  claim result == accountant.epsilon(releases, delta)
 
   accountant.epsilon(releases, delta)
 }
 
 // Returns the sum of the epsilons that the releases have when each is taken alone.
 pub fn plain_sum(releases: [Release], delta: Delta) -> Epsilon {
+  claim result == accountant.sum_of_epsilons(releases, delta)
+
   accountant.plain_sum(releases, delta)
 }
 
 // Returns the releases' total Rényi curve at one order.
 pub fn divergence(releases: [Release], order: Order) -> F64 {
+  claim identical(result, accountant.divergence(releases, order))
+
   accountant.divergence(releases, order)
 }

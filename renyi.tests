@@ -1,0 +1,52 @@
+// Checks the numbers that the public functions return, against values from outside the package.
+
+import random
+import ./plain { is_close }
+import ./samples { some_releases, spread }
+
+test "the divergence matches a high-precision value at a fractional order" {
+  // One step's is from reference/values.py.
+  expect is_close(divergence([Release(0.01, 1.1, 1000)], 7.3), 1000.0 * 0.000523174930582304, 1e-12)
+}
+
+test "the divergence is the sum of every step's, by the binomial formula" (seed: u32) {
+  var rng = random.new(seed)
+  releases = some_releases(edit rng)
+  for order in [2, 3, 8, 40] {
+    var total = 0.0
+    for r in releases {
+      total += F64(r.steps) * plain.log_moment(r.rate, r.noise, order)
+    }
+
+    expect is_close(divergence(releases, F64(order)), total / F64(order - 1), 1e-11)
+  }
+}
+
+test "releases that share only a rate, or only a noise multiplier, each keep their own curve" {
+  (first, second) = (Release(0.01, 1.1, 700), Release(each(0.01, 0.02), each(1.1, 2.0), 300))
+  apart = divergence([first], 4.5) + divergence([second], 4.5)
+  expect is_close(divergence([first, second], 4.5), apart, 1e-15)
+}
+
+test "epsilon and the plain sum match high-precision values" {
+  // The epsilons of `half` twice, of `long` and of `census` are from reference/values.py.
+  (half, long, census) =
+    (Release(0.01, 4.0, 5000), Release(0.01, 4.0, 10_000), Release(1.0, 1.0, 1))
+  expect is_close(epsilon([half, half], 1e-5), 1.0353840019441, 1e-12)
+  expect is_close(plain_sum([long, census], 1e-5), 1.0353840019441 + 4.72838698494331, 1e-12)
+}
+
+test "a smaller delta never has a smaller epsilon" (seed: u32) {
+  var rng = random.new(seed)
+  releases = some_releases(edit rng)
+  delta = spread(edit rng, -12.0, -0.01)
+  expect epsilon(releases, delta / 2.0) >= epsilon(releases, delta)
+}
+
+test "the README's example gives the numbers that it shows" {
+  var books = Ledger(budget: 3.0, delta: 1e-5)
+  training = Release(rate: 0.005, noise: 1.1, steps: 3000)
+  for _ in 0..4 { books.commit(books.reserve(training)) }
+  expect books.spent.to_fixed(2) == "2.84" and books.plain_sum.to_fixed(2) == "5.57"
+  expect books.needed_for(training) > books.budget
+}
