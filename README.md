@@ -55,7 +55,7 @@ for each different rate and noise multiplier in the ledger, and 0.05 ms for each
 
 ## What's proved
 - A release is refused exactly when its rate, noise multiplier or steps are out of range.
-- A reservation is granted exactly when the search's epsilon for it, the entries and the pending
+- A reservation is granted exactly when the epsilon of it, the entries and the pending
   releases together is within the budget. All that's committed or pending is always part of one list
   of releases that passed that test.
 - `spent` never exceeds the budget, never exceeds the plain sum of the entries' epsilons, and never

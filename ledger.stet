@@ -12,6 +12,8 @@ pub unique type Ledger {
   pub readonly entries: List<Release> = [],
   // The releases that are reserved, and haven't been committed or cancelled yet.
   pub readonly pending: List<Release> = [],
+  // Each pending release's own epsilon, so that it's searched for only once.
+  pending_epsilons: List<Epsilon> = [],
   pub readonly spent: Epsilon = 0.0,
   // The sum of the entries' own epsilons.
   pub readonly plain_sum: Epsilon = 0.0,
@@ -23,12 +25,17 @@ pub unique type Ledger {
   // Whatever has run or may yet run is part of one list of releases that fits in the budget. This
   // doesn't rely on `spent`, which `commit` caps.
   claim accountant.tightest(@approved, @delta) <= @budget
+    or accountant.sum_of_epsilons(@approved, @delta) <= @budget
   claim every release: Release {
     copies(@entries, release) + copies(@pending, release) <= copies(@approved, release)
   }
   claim @spent <= @budget
   claim @spent <= @plain_sum
   claim identical(@plain_sum, accountant.sum_of_epsilons(@entries, @delta))
+  claim @pending_epsilons.size == @pending.size
+  claim every i in 0..@pending.size {
+    identical(@pending_epsilons[i], accountant.tightest([@pending[i]], @delta))
+  }
   claim @steps == @entries.sum(entry => entry.steps)
   // Nothing that was committed is left out of the reported epsilon.
   claim @spent >= min(accountant.tightest(@entries, @delta), min(@plain_sum, @budget))
@@ -58,24 +65,51 @@ pub fn Ledger.new(budget: Epsilon, delta: Delta) -> Ledger {
 
 // Returns the epsilon that would be spent if this release and all the pending ones were committed.
 pub fn Ledger.needed_for(self, release: Release) -> Epsilon {
-  accountant.tightest(@entries + @pending + [release], @delta)
+  spec together = @entries + @pending + [release]
+
+  claim result <= accountant.sum_of_epsilons(together, @delta)
+  claim result
+    == min(accountant.tightest(together, @delta), accountant.sum_of_epsilons(together, @delta))
+
+  @needed_with(release, alone: accountant.tightest([release], @delta))
+}
+
+// `alone` is the release's own epsilon. This takes the plain sum from what the ledger has kept,
+// where `accountant.epsilon` would search again for every release.
+fn Ledger.needed_with(self, release: Release, alone: Epsilon) -> Epsilon {
+  var plain_sum = @plain_sum
+  for at, each in @pending_epsilons {
+    invariant identical(plain_sum, accountant.sum_of_epsilons(@entries + @pending[..at], @delta))
+
+    plain_sum += each
+    proof accountant.sum_with_one_more(@entries + @pending[..at], @pending[at], @delta)
+  }
+
+  proof accountant.sum_with_one_more(@entries + @pending, release, @delta)
+  searched: Epsilon = accountant.tightest(@entries + @pending + [release], @delta)
+  min(searched, plain_sum + alone)
 }
 
 // Sets aside room for a release. Call this before the release runs.
 pub fn Ledger.reserve(edit self, release: Release) -> Reservation fails OverBudget {
-  claim succeeds
-    == (accountant.tightest(old @entries + old @pending + [release], @delta) <= @budget)
+  claim succeeds == ((old self).needed_for(release) <= @budget)
   claim if fails { identical(self, old self) }
   claim if succeeds {
     result.release == release and @pending == old @pending + [release]
   }
 
+  claim if fails OverBudget(refusal) {
+    refusal.needed == @needed_for(release) and refusal.budget == @budget
+  }
+
   claim @has_record_of(old self)
 
-  needed = @needed_for(release)
+  alone: Epsilon = accountant.tightest([release], @delta)
+  needed = @needed_with(release, alone)
   if needed > @budget { fail OverBudget { needed, budget: @budget } }
   @approved = proof_only(@entries + @pending + [release])
   @pending.push(release)
+  @pending_epsilons.push(alone)
   Reservation { release }
 }
 
@@ -86,10 +120,9 @@ pub fn Ledger.commit(edit self, take reservation: Reservation) {
   claim @spent <= max(old @spent, accountant.tightest(@entries, @delta))
 
   Reservation { release } = take reservation
-  remove_last(edit @pending, release)
+  alone = @end_reservation(release)
   @entries.push(release)
   @steps += release.steps
-  alone: Epsilon = accountant.tightest([release], @delta)
   @plain_sum += alone
   proof accountant.sum_with_one_more(old @entries, release, @delta)
 
@@ -109,14 +142,16 @@ pub fn Ledger.cancel(edit self, take reservation: Reservation) {
   }
 
   Reservation { release } = take reservation
-  remove_last(edit @pending, release)
+  _ = @end_reservation(release)
 }
 
-// Equal releases are interchangeable. Taking the last lets `cancel` undo `reserve` exactly.
-fn remove_last(edit pending: List<Release>, release: Release) {
-  at = pending.find_last_where(each => each == release)
+// Returns the release's own epsilon. Equal releases are interchangeable, and taking the last lets
+// `cancel` undo `reserve` exactly.
+fn Ledger.end_reservation(edit self, release: Release) -> Epsilon {
+  at = @pending.find_last_where(each => each == release)
     else panic("this reservation is from another ledger")
-  _ = pending.remove(at)
+  _ = @pending.remove(at)
+  @pending_epsilons.remove(at)
 }
 
 // Whether the two differ at most in what's pending.

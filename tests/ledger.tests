@@ -73,6 +73,24 @@ test "a budget can be spent to the last digit, and no further" {
   expect record(edit short, training()) fails OverBudget { .. }
 }
 
+// The search's answer for these two is a few floats above their plain sum.
+test "a budget of the plain sum is enough, and no refusal names more" {
+  delta = 0.00245597962516917
+  first = Release(0.003995042581867729, 3.7290716112721896, 17)
+  second = Release(2.0562980796466686e-07, 71.38891909390435, 1)
+  plain_sum = renyi.plain_sum([first, second], delta)
+  var exact = Ledger(plain_sum, delta), short = Ledger(plain_sum.nextafter(0.0), delta)
+  record(edit exact, first)
+  expect exact.needed_for(second) == plain_sum
+  record(edit exact, second)
+  expect exact.spent == plain_sum
+
+  // Here the first is still pending.
+  held = short.reserve(first)
+  expect record(edit short, second) fails OverBudget { needed, .. } and needed == plain_sum
+  short.cancel(take held)
+}
+
 test "steps add past the largest Int" {
   var ledger = Ledger(1.0, 1e-5)
   for _ in 0..3 { record(edit ledger, Release(1e-12, 2.0, Int.max_value())) }
