@@ -43,6 +43,10 @@ demo/main.stet also handles a crashed job and a refusal. Run it with `stet run d
 | `renyi.plain_sum(releases, delta)` | Returns the sum of their own epsilons. |
 | `renyi.divergence(releases, order)` | Returns their total Rényi curve at one order. |
 
+`ledger.spent` never falls, and `needed_for` is never below it. `renyi.epsilon` has no memory, so
+adding a release that costs next to nothing can lower its last digits, by rounding. A budget of
+exactly a plan's `renyi.epsilon` can therefore refuse part of that plan, so leave a little room.
+
 An `Epsilon` is at least 0, a `Delta` is between 0 and 1, and an `Order` is finite and above 1.
 Passing anything else panics, so check a number from outside first, as in `renyi.Delta.of(x)`.
 

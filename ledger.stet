@@ -66,10 +66,10 @@ pub fn Ledger.new(budget: Epsilon, delta: Delta) -> Ledger {
 // Returns the epsilon that would be spent if this release and all the pending ones were committed.
 pub fn Ledger.needed_for(self, release: Release) -> Epsilon {
   spec together = @entries + @pending + [release]
+  spec sum = accountant.sum_of_epsilons(together, @delta)
 
-  claim result <= accountant.sum_of_epsilons(together, @delta)
-  claim result
-    == min(accountant.tightest(together, @delta), accountant.sum_of_epsilons(together, @delta))
+  claim @spent <= result <= sum
+  claim result == max(@spent, min(accountant.tightest(together, @delta), sum))
 
   @needed_with(release, alone: accountant.tightest([release], @delta))
 }
@@ -80,6 +80,7 @@ fn Ledger.needed_with(self, release: Release, alone: Epsilon) -> Epsilon {
   var plain_sum = @plain_sum
   for at, each in @pending_epsilons {
     invariant identical(plain_sum, accountant.sum_of_epsilons(@entries + @pending[..at], @delta))
+    invariant plain_sum >= @plain_sum
 
     plain_sum += each
     proof accountant.sum_with_one_more(@entries + @pending[..at], @pending[at], @delta)
@@ -87,7 +88,7 @@ fn Ledger.needed_with(self, release: Release, alone: Epsilon) -> Epsilon {
 
   proof accountant.sum_with_one_more(@entries + @pending, release, @delta)
   searched: Epsilon = accountant.tightest(@entries + @pending + [release], @delta)
-  min(searched, plain_sum + alone)
+  max(@spent, min(searched, plain_sum + alone))  // As in `commit`, this only corrects rounding.
 }
 
 // Sets aside room for a release. Call this before the release runs.

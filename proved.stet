@@ -10,3 +10,12 @@ pub fn reserve_then_cancel(edit ledger: Ledger, release: Release) {
 
   ledger.cancel(ledger.reserve(release))
 }
+
+// With nothing else pending, a release takes `spent` to exactly what `needed_for` said beforehand.
+pub fn reserve_then_commit(edit ledger: Ledger, release: Release) {
+  claim if succeeds and (old ledger).pending.is_empty() {
+    ledger.spent == (old ledger).needed_for(release)
+  }
+
+  ledger.commit(ledger.reserve(release))
+}

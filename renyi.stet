@@ -21,7 +21,9 @@ pub type Epsilon = accountant.Epsilon
 pub type Delta = accountant.Delta
 pub type Order = accountant.Order
 
-// Returns the tightest epsilon at which the releases together are (epsilon, delta)-private.
+// Returns the tightest epsilon at which the releases together are (epsilon, delta)-private. Adding
+// a release that costs next to nothing can lower its last digits, by rounding. `Ledger.spent` can't
+// fall.
 pub fn epsilon(releases: [Release], delta: Delta) -> Epsilon {
   claim result <= plain_sum(releases, delta)
   claim result == accountant.epsilon(releases, delta)

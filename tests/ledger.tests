@@ -91,6 +91,21 @@ test "a budget of the plain sum is enough, and no refusal names more" {
   short.cancel(take held)
 }
 
+// The second costs less than the search's rounding, which happens to go down.
+test "a tiny release can lower epsilon's last digit, but nothing that a ledger says" {
+  delta = 1.3179527865725364e-06
+  first = Release(0.7003708354456037, 1.7820913434509853, 7)
+  tiny = Release(1.7712321351234153e-07, 11.03035595144408, 1)
+  alone = renyi.epsilon([first], delta)
+  expect renyi.epsilon([first, tiny], delta) == alone.nextafter(0.0)
+
+  var ledger = Ledger(10.0, delta)
+  record(edit ledger, first)
+  expect ledger.spent == alone and ledger.needed_for(tiny) == alone
+  record(edit ledger, tiny)
+  expect ledger.spent == alone
+}
+
 test "steps add past the largest Int" {
   var ledger = Ledger(1.0, 1e-5)
   for _ in 0..3 { record(edit ledger, Release(1e-12, 2.0, Int.max_value())) }

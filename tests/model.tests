@@ -29,6 +29,8 @@ test "the ledger agrees with plain lists" (calls: Calls) {
     match call {
       :reserve(kind) => {
         release = Release(kind.rate, kind.noise, kind.steps) catch _ { panic("it's valid") }
+        needed = renyi.epsilon(committed + ledger.pending + [release], delta)
+        expect ledger.needed_for(release) == max(needed, ledger.spent)
         fits =
           renyi.epsilon(committed + open.map(each => each.release) + [release], delta) <= budget
         count = open.size
