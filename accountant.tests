@@ -1,4 +1,5 @@
 import random
+import ./loss { Direction, Step }
 import ./plain { is_close }
 import ./samples { some_releases, spread }
 
@@ -77,28 +78,23 @@ test "the search itself stays under the plain sum, and rises with each release" 
   expect found >= tightest(releases[1..], delta) * (1.0 - 1e-12)
 }
 
-// Returns the least delta at which one subsampled Gaussian step has this epsilon. It comes from the
-// normal distribution's tails, with no Rényi divergence.
-fn true_delta(rate: F64, noise: F64, epsilon: F64) -> F64 {
-  excess = epsilon.expm1() + rate
-  threshold = noise * (excess / rate).ln() + 0.5 / noise
-  root_two = 2.0.sqrt()
-  (rate * ((threshold - 1.0 / noise) / root_two).erfc() - excess * (threshold / root_two).erfc())
-    / 2.0
-}
-
-test "the guarantee is true of a single step" (seed: u32) {
+test "the guarantee is true of a single step, in both directions" (seed: u32) {
   var rng = random.new(seed)
   (rate, noise) = (min(spread(edit rng, -7.0, 0.5), 1.0), spread(edit rng, -1.0, 3.0))
   delta = spread(edit rng, -12.0, -0.01)
-  expect true_delta(rate, noise, epsilon([Release(rate, noise, 1)], delta)) <= delta
+  told = epsilon([Release(rate, noise, 1)], delta)
+  for direction in Direction.all {
+    expect Step { rate, noise, direction }.true_delta(told) <= delta
+  }
 }
 
 // Each of these alone has a true epsilon of 0. A plain sum of zeros would be a false guarantee.
 test "releases that are each too small to count still add up" {
   releases = List.filled(100, Release(1.0, 100.0, 1))
-  expect true_delta(1.0, 100.0, 0.0) < 0.01 and true_delta(1.0, 10.0, 0.0) > 0.01
-  expect true_delta(1.0, 10.0, epsilon(releases, 0.01)) <= 0.01
+  one = Step { rate: 1.0, noise: 100.0, direction: :removing }
+  together = Step { ..one, noise: 10.0 }
+  expect one.true_delta(0.0) < 0.01 and together.true_delta(0.0) > 0.01
+  expect together.true_delta(epsilon(releases, 0.01)) <= 0.01
   expect epsilon(releases, 0.01) == tightest(releases, 0.01)
 }
 

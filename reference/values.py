@@ -2,7 +2,7 @@
 
 It works from the definitions, in high precision, and shares no method with the package.
 """
-from mpmath import exp, inf, linspace, log, mp, mpf, npdf, nstr, quad
+from mpmath import exp, findroot, inf, linspace, log, mp, mpf, npdf, nstr, quad
 
 mp.dps = 100
 
@@ -66,5 +66,23 @@ def print_epsilons():
         print(f"({releases}, {delta}, {nstr(found, 15)}, {nstr(order, 7)}),")
 
 
+def print_deltas():
+    """Integrates how far one step's density exceeds exp(epsilon) times its neighbor's."""
+    rate, noise, epsilon = mpf(0.3), mpf(0.8), mpf(0.2)
+
+    def absent(z):
+        return npdf(z, 0, noise)
+
+    def present(z):
+        return (1 - rate) * npdf(z, 0, noise) + rate * npdf(z, 1, noise)
+
+    print("direction, delta")
+    for name, real, neighbor in [("removing", present, absent), ("adding", absent, present)]:
+        corner = findroot(lambda z: log(real(z) / neighbor(z)) - epsilon, (-3, 3), solver="anderson")
+        delta = quad(lambda z: max(real(z) - exp(epsilon) * neighbor(z), 0), [-inf, corner, inf])
+        print(f"({name}, {nstr(delta, 15)}),")
+
+
 print_curves()
 print_epsilons()
+print_deltas()
