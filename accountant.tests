@@ -98,6 +98,37 @@ test "releases that are each too small to count still add up" {
   expect epsilon(releases, 0.01) == tightest(releases, 0.01)
 }
 
+// A reservation is checked with all that's pending, and then any part of that may be committed, in
+// any order. `commit` caps `spent` at the budget, which would hide a part that cost more.
+test "no part of a list costs more than the whole, in any order" (seed: u32) {
+  var rng = random.new(seed)
+  whole = some_releases(edit rng) + some_releases(edit rng)
+  delta = spread(edit rng, -12.0, -0.01)
+  var shuffled = copy whole
+  rng.shuffle(edit shuffled)
+  limit = epsilon(whole, delta) * (1.0 + 1e-12)
+  for size in 1..=shuffled.size { expect tightest(shuffled[..size], delta) <= limit }
+}
+
+// The other tests that draw releases keep to the settings that people use.
+test "even for wild settings, no order across the whole range beats the search" (seed: u32) {
+  var rng = random.new(seed), releases = List<Release>()
+  for _ in 0..=rng.below(2) {
+    rate = min(spread(edit rng, if rng.below(2) == 0 { -20.0 } else { -323.0 }, 0.5), 1.0)
+    steps = spread(edit rng, 0.0, 18.9).to_int() else panic("it's under 2^63")
+    releases.push(Release(rate, spread(edit rng, -3.0, 12.0), steps))
+  }
+
+  delta = spread(edit rng, -100.0, -0.01)
+  found = tightest(releases, delta)
+  expect found >= 0.0
+  for log_power in -30..=90 by 5 {
+    order = 1.0 + F64(log_power).exp()
+    total = divergence(releases, order)
+    expect found <= max(plain.epsilon_at(order, total, delta), total) * (1.0 + 1e-10)
+  }
+}
+
 test "every extreme gives an epsilon that falls with more noise" {
   rate = each(5e-324, 1e-150, 1e-8, 0.5, 1.0 - 1e-16, 1.0)
   delta = each(5e-324, 1e-30, 1e-5, 1.0 - 1e-16)

@@ -1,5 +1,7 @@
+import random
 import extra/dual
 import ./plain { is_close }
+import ./samples { spread }
 
 // Each has a rate, a noise multiplier, an order and the divergence, from reference/values.py.
 const reference_curves: List<(F64, F64, F64, F64)> = [
@@ -32,6 +34,17 @@ test "the curve matches the binomial sum at whole orders" {
       }
     }
   }
+}
+
+// The other direction's moment is E[ratio^(1 - order)]. The package relies on its being no higher.
+test "at any order the curve is one direction's divergence, and bounds the other's" (seed: u32) {
+  var rng = random.new(seed)
+  (rate, noise) = (min(spread(edit rng, -3.0, 0.3), 1.0), spread(edit rng, -0.5, 1.5))
+  power = spread(edit rng, -2.0, 1.5)
+  found = log_moment(rate, noise, power)
+  rounding = 1e-13 + found * 1e-12
+  expect found.is_near(plain.summed_log_moment(rate, noise, power + 1.0), rounding)
+  expect plain.summed_log_moment(rate, noise, -power) <= found + rounding
 }
 
 // The curve turns from nearly 0 to steep within a few orders, when a peak at x = 368 takes over.
