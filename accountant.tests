@@ -53,19 +53,35 @@ test "no whole order beats the search, by the plain formulas" (seed: u32) {
   }
 }
 
-test "epsilon is the formula's value at one order, and no nearby order gives less" (seed: u32) {
-  var rng = random.new(seed)
-  releases = some_releases(edit rng)
-  delta = spread(edit rng, -12.0, -0.01)
+fn formula_at(releases: [Release], delta: Delta, order: F64) -> F64 {
+  total = divergence(releases, order)
+  max(plain.epsilon_at(order, total, delta), total)
+}
+
+fn expect_minimum_of_formula(releases: [Release], delta: Delta) {
   found = search(releases, delta)
   expect found.evaluations < 100
   for offset in [0.0, -1.0, -0.01, -1e-5, 1e-5, 0.01, 1.0] {
-    order = 1.0 + (found.at + offset).exp()
-    total = divergence(releases, order)
-    there = max(plain.epsilon_at(order, total, delta), total)
+    there = formula_at(releases, delta, 1.0 + (found.at + offset).exp())
     expect found.value <= there * (1.0 + 1e-6) + 1e-15
-    if offset == 0.0 { expect found.value >= there * (1.0 - 1e-6) - 1e-15 }
   }
+
+  // Adding 1 may round the order down, and the formula can be steep just below its minimum.
+  order = 1.0 + found.at.exp()
+  above = order.nextafter(F64.infinity())
+  there = min(formula_at(releases, delta, order), formula_at(releases, delta, above))
+  expect found.value >= there * (1.0 - 1e-6) - 1e-15
+}
+
+test "epsilon is the formula's value at one order, and no nearby order gives less" (seed: u32) {
+  var rng = random.new(seed)
+  releases = some_releases(edit rng)
+  expect_minimum_of_formula(releases, spread(edit rng, -12.0, -0.01))
+}
+
+test "a minimum at the corner where the conversion's cost reaches zero" {
+  release = Release(0.00048029200427219886, 184.53040787921765, 885)
+  expect_minimum_of_formula([release], 0.9729488848451331)
 }
 
 // `epsilon` takes the lower of two numbers, which would hide a search that's wrong.
