@@ -13,8 +13,18 @@ pub type Order = F64 where 1.0 < it < F64.infinity()
 type Mechanism { rate: F64, noise: F64, steps: i128 }
 
 fn mechanisms_of(releases: [Release]) -> List<Mechanism> {
+  // Every step is counted once, under its own rate and noise multiplier.
+  claim every kind: Release {
+    steps_in_mechanisms(result, kind) == steps_in_releases(releases, kind)
+  }
+
   var mechanisms = Map<(u64, u64), Mechanism>()
-  for release in releases {
+  for at, release in releases {
+    invariant every key, each in mechanisms { key == (each.rate.bits(), each.noise.bits()) }
+    invariant every kind: Release {
+      steps_in_mechanisms(mechanisms.values(), kind) == steps_in_releases(releases[..at], kind)
+    }
+
     (rate, noise) = (release.rate, release.noise)
     edit same =
       mechanisms.get_or_insert((rate.bits(), noise.bits()), Mechanism { rate, noise, steps: 0 })
@@ -22,6 +32,22 @@ fn mechanisms_of(releases: [Release]) -> List<Mechanism> {
   }
 
   mechanisms.values()
+}
+
+spec fn steps_in_mechanisms(mechanisms: [Mechanism], kind: Release) -> Int {
+  mechanisms.sum(each => if each.rate == kind.rate and each.noise == kind.noise {
+    each.steps
+  } else {
+    0
+  })
+}
+
+spec fn steps_in_releases(releases: [Release], kind: Release) -> Int {
+  releases.sum(each => if each.rate == kind.rate and each.noise == kind.noise {
+    each.steps
+  } else {
+    0
+  })
 }
 
 // Here and below, `power` is the order minus 1.
