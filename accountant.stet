@@ -77,17 +77,24 @@ fn conversion_cost<T: Elementary>(power: T, delta: Delta) -> T {
   cost.max(power * 0.0)
 }
 
+// Returns the epsilon that one order gives.
+fn epsilon_at(mechanisms: [Mechanism], log_power: newton.Jet, delta: Delta) -> newton.Jet {
+  power = log_power.exp()
+  total_divergence(mechanisms, power) + conversion_cost(power, delta)
+}
+
 // Searches over ln(order - 1), where the formula has one minimum whatever the scale. The orders run
 // from the first float above 1 to past 1 / delta, beyond which epsilon only rises.
 fn search(releases: [Release], delta: Delta) -> newton.Minimum {
+  // Every order gives a true bound, so a search that goes wrong can only cost tightness.
+  claim result.value == F64.infinity()
+    or result.value == epsilon_at(mechanisms_of(releases), newton.variable(result.at), delta).v.v
+
   mechanisms = mechanisms_of(releases)
   from = F64.epsilon().ln()
   to = min(-delta.ln(), F64.max_value().ln().floor())
   newton.minimize(
-    log_power => {
-      power = log_power.exp()
-      total_divergence(mechanisms, power) + conversion_cost(power, delta)
-    },
+    log_power => epsilon_at(mechanisms, log_power, delta),
     from,
     to,
     start: min(2.0, to),  // This is order 8.4, which is about right for a typical training run.
@@ -96,6 +103,8 @@ fn search(releases: [Release], delta: Delta) -> newton.Minimum {
 
 // Returns the least epsilon that any order gives for the releases together.
 pub fn tightest(releases: [Release], delta: Delta) -> F64 {
+  claim result == if releases.is_empty() { 0.0 } else { search(releases, delta).value }
+
   if releases.is_empty() { 0.0 } else { search(releases, delta).value }
 }
 

@@ -10,14 +10,23 @@ pub data Minimum { at: F64, value: F64, evaluations: Int }
 // Halving alone closes any bracket of ours in about 60 steps, so this is only a backstop.
 const max_evaluations = 200
 
+pub fn variable(at: F64) -> Jet {
+  [x] = Dual.variables(Dual.variables([at]))
+  x
+}
+
 // Returns the lowest value seen, or infinity if none was finite. `f` has to fall and then rise
 // between `from` and `to`, and may overflow only to the right of its minimum. It needn't be convex.
 pub fn minimize(f: fn(Jet) -> Jet, from: F64, to: F64, start: F64) -> Minimum {
+  // However badly the steps go, it never makes up a value that `f` didn't give.
+  claim result.value == F64.infinity() or result.value == f(variable(result.at)).v.v
+
   var best = Minimum { at: start, value: F64.infinity(), evaluations: 0 }
   var low = from, high = to, at = start, stride = 1.0, last_move = F64.infinity()
   for _ in 0..max_evaluations {
-    [x] = Dual.variables(Dual.variables([at]))
-    y = f(x)
+    invariant best.value == F64.infinity() or best.value == f(variable(best.at)).v.v
+
+    y = f(variable(at))
     (value, slope, curvature) = (y.v.v, y.v.d[0], y.d[0].d[0])
     best.evaluations += 1
     if value < best.value { best = Minimum { ..best, at, value } }
