@@ -47,6 +47,21 @@ test "at any order the curve is one direction's divergence, and bounds the other
   expect plain.summed_log_moment(rate, noise, -power) <= found + rounding
 }
 
+// Most of this moment comes from outputs near 2 / noise, even at an order under 2. The terms after
+// the leading one are smaller by some rate * exp(2 / noise²).
+test "at a tiny rate the curve is the leading term of its series" {
+  (rate, noise, order) = (1e-150, each(0.082, 0.135, 1.0), each(1.01, 1.5, 2.0))
+  leading = order * (order - 1.0) / 2.0 * rate * rate * (1.0 / (noise * noise)).expm1()
+  expect is_close(log_moment(rate, noise, order - 1.0), leading, 1e-11)
+}
+
+// With so little noise, the sampled record's own term is all that shows beside 1.
+test "a rate near the smallest float still counts when the noise is low" {
+  (rate, noise, order) = (1e-300, 0.01, each(1.13, 1.14, 1.15))
+  sampled = order * rate.ln() + order * (order - 1.0) / (2.0 * noise * noise)
+  expect is_close(log_moment(rate, noise, order - 1.0), sampled.exp().log1p(), 1e-11)
+}
+
 // The curve turns from nearly 0 to steep within a few orders, when a peak at x = 368 takes over.
 test "a distant peak is found as soon as it matters" {
   for order in 7360..7375 {

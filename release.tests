@@ -18,3 +18,9 @@ test "the ends of each range are accepted" {
     each(1, Int.max_value()),
   ) succeeds
 }
+
+test "a refusal says which setting is wrong" {
+  expect "{InvalidRelease.bad_rate}" == "the sampling rate must be above 0 and at most 1"
+  expect "{InvalidRelease.bad_noise}" == "the noise multiplier must be finite and above 0"
+  expect "{InvalidRelease.bad_steps}" == "a release must have at least one step"
+}

@@ -36,6 +36,21 @@ test "epsilon and the plain sum match high-precision values" {
   expect is_close(plain_sum([long, census], 1e-5), 1.0353840019441 + 4.72838698494331, 1e-12)
 }
 
+// That formula (Bun and Steinke, 2016) has its best order anywhere from 1 + 1e-15 to 1e101 here.
+test "an unsampled release costs no more than by the classic formula, at any scale" {
+  (noise, delta) = (each(1e-16, 1e-8, 1.0, 1e8, 1e100), each(1e-300, 1e-5, 0.5))
+  rho = 0.5 / (noise * noise)
+  classic = rho + 2.0 * (rho * -delta.ln()).sqrt()
+  expect rho <= epsilon([Release(1.0, noise, 1)], delta) <= classic * (1.0 + 1e-14)
+}
+
+test "an epsilon, a delta or an order that's out of range is refused" {
+  expect [-5e-324, F64.nan()].all(x => Epsilon.of(x) is none)
+  expect [0.0, 1.0, F64.nan()].all(x => Delta.of(x) is none)
+  expect [1.0, F64.infinity(), F64.nan()].all(x => Order.of(x) is none)
+  expect Epsilon.of(0.0) == 0.0 and Order.of(1.0 + F64.epsilon()) is not none
+}
+
 test "a smaller delta never has a smaller epsilon" (seed: u32) {
   var rng = random.new(seed)
   releases = some_releases(edit rng)
