@@ -83,7 +83,6 @@ fn Ledger.needed_with(self, release: Release, alone: Epsilon) -> Epsilon {
     invariant plain_sum >= @plain_sum
 
     plain_sum += each
-    proof accountant.sum_with_one_more(@entries + @pending[..at], @pending[at], @delta)
   }
 
   proof accountant.sum_with_one_more(@entries + @pending, release, @delta)

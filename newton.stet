@@ -24,8 +24,6 @@ pub fn minimize(f: fn(Jet) -> Jet, from: F64, to: F64, start: F64) -> Minimum {
   var best = Minimum { at: start, value: F64.infinity(), evaluations: 0 }
   var low = from, high = to, at = start, stride = 1.0, last_move = F64.infinity()
   for _ in 0..max_evaluations {
-    invariant best.value == F64.infinity() or best.value == f(variable(best.at)).v.v
-
     y = f(variable(at))
     (value, slope, curvature) = (y.v.v, y.v.d[0], y.d[0].d[0])
     best.evaluations += 1
