@@ -9,17 +9,22 @@
 - **May a release's settings depend on earlier releases' outputs?** We assume not, though its query
   may. The order is chosen afresh for each total, as the spec asks. The known guarantee for settings
   that are chosen adaptively needs an order that's fixed in advance.
+- **Does "never decreases" cover `renyi.epsilon` too?** We take it to mean a ledger's `spent` only.
+  `renyi.epsilon` can fall in its last digits, and stopping that would take a search for every prefix
+  of the list.
 
 ## Rules that must always hold
 1. The epsilon that I'm told is a true bound on what my releases spent, and the tightest that any
    order gives.
 2. I never spend more than my budget, however many releases I've reserved at once.
 3. What I've spent never goes down.
-4. I'm never told more than the plain sum of my releases' own epsilons at the same delta.
+4. I'm never told more than the plain sum of my releases' own epsilons at the same delta, even in a
+   refusal.
 5. Committing a reservation records exactly one entry. Cancelling it, or being refused one, records
    nothing, and I can't forget to do one or the other.
 6. A release with no steps, or with a sampling rate outside (0, 1], is refused.
 7. My step counts add up exactly, with no overflow.
+8. I can't copy a ledger and spend its budget twice, or use a reservation twice.
 
 ## Other rules
 - "Tightest" means by the conversion of Canonne, Kamath and Steinke, over every order from the first
@@ -31,4 +36,4 @@
   value.
 - Reservations can be finished in any order, and entries are listed in the order of their commits.
 - Reservations of equal releases are interchangeable, even between ledgers that both hold one.
-- A ledger can't be copied or saved. To rebuild one, reserve and commit its entries again.
+- A ledger can't be saved. To rebuild one, reserve and commit its entries again.

@@ -58,24 +58,46 @@ A ledger is kept in memory. Reserving and committing a release takes about 0.2 m
 for each different rate and noise multiplier in the ledger, and 0.05 ms for each thousand entries.
 
 ## What's proved
+The proofs are about calls that return. They take "the search's answer" as whatever the code works
+out, so none of them says that an epsilon is a true guarantee.
+
 - A release is refused exactly when its rate, noise multiplier or steps are out of range.
-- A reservation is granted exactly when the epsilon of it, the entries and the pending
-  releases together is within the budget. All that's committed or pending is always part of one list
-  of releases that passed that test.
-- `spent` never exceeds the budget, never exceeds the plain sum of the entries' epsilons, and never
-  decreases. `renyi.epsilon` never exceeds the plain sum either. These hold because the code takes
-  the lower or higher of those numbers and the search's answer. That this only ever corrects
-  rounding is tested.
+- `renyi.epsilon` is the lower of the search's answer and the plain sum, and `renyi.plain_sum` adds
+  up the search's answers for each release alone.
+- `needed_for` is that epsilon for the entries, the pending releases and the new one together, or
+  `spent` if that's higher. A reservation is granted exactly when it's within the budget, and a
+  refusal names it. With nothing else pending, it's exactly what `spent` becomes on the commit.
+- All that's committed or pending is always part of one list of releases whose epsilon is within the
+  budget. That a part costs no more than the whole is only tested.
+- `spent` never exceeds the budget, and never decreases. `spent`, `needed_for`, a refusal's `needed`
+  and `renyi.epsilon` never exceed the plain sum of the releases that they cover. These hold because
+  the code takes the lower or higher of those numbers and the search's answer. That this only ever
+  corrects rounding is tested.
+- The search's answer for one or more releases is infinite, or is what the code's conversion formula
+  gives at one order. The formula is given every step once, under its own rate and noise multiplier.
 - Committing appends exactly the reserved release, and ends one reservation.
 - A refused reservation changes nothing. Cancelling ends one reservation and changes nothing else,
   so reserving and then cancelling leaves the ledger as it was.
 - `steps` is the exact sum of the entries' steps.
 
-## What's only tested
-The numbers themselves aren't proved: that the curve is right, that the search finds the best order,
-and so that the epsilon is a true guarantee. They're compared with high-precision values from
-reference/values.py (to 12 digits), with the binomial formula at whole orders, and with the exact
-privacy loss of a single step. Tests also cover the ends of each range, and jobs that share a ledger.
+## What the compiler refuses
+Your program can't forget, reuse or make up a reservation, copy a ledger, write to its fields, or
+get a release that wasn't validated. test/misuse.sh tries each of those. A panic can still lose a
+reservation, which then holds its room for good.
 
-It's checked at run time that an epsilon isn't negative or a NaN, and that a reservation's release
-is pending in the ledger that it's given to. Either would be a panic.
+## What's only tested
+The numbers themselves aren't proved: that the curve and the conversion formula are right, that the
+search ends and finds the best order, and so that the epsilon is a true guarantee.
+
+- **The curve and the epsilon** are compared with high-precision values from reference/values.py (to
+  12 digits), with the binomial formula at whole orders, and with direct integration at other
+  orders. The search is compared with orders across the range.
+- **The guarantee** is checked against the true privacy loss, which loss.tests works out with no
+  Rényi divergence, both for adding a record and for removing one. That covers single steps, random
+  mixes of two to four releases of up to about 300 steps each, and a few runs of up to 14,063 steps.
+  Longer runs and extreme settings have only the comparisons above.
+- **The ledger** is compared with plain lists, and is shared by jobs that run at once.
+
+## What's checked at run time
+Each of these would be a panic: an epsilon that's negative or a NaN, a budget, a delta or an order
+that's out of range, and a reservation whose release isn't pending in the ledger that it's given to.
