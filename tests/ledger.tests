@@ -15,6 +15,17 @@ fn contents(ledger: Ledger) -> (List<Release>, List<Release>, F64, F64, i128) {
 
 fn record(edit ledger: Ledger, release: Release) { ledger.commit(ledger.reserve(release)) }
 
+// Reserves all the releases, and then commits them, last first.
+fn record_in_reverse(edit ledger: Ledger, releases: [Release]) {
+  var open = List<Reservation>()
+  for release in releases {
+    open.push(ledger.reserve(release) catch _ { panic("they all fit") })
+  }
+
+  open.reverse()
+  for reservation in take open { ledger.commit(take reservation) }
+}
+
 test "a reservation spends nothing until it's committed" {
   var ledger = Ledger(2.0, 1e-5)
   reservation = ledger.reserve(training())
@@ -124,15 +135,26 @@ test "only an infinite budget has room for a release with next to no noise" {
 test "a full budget holds when its releases are committed in reverse" {
   steps = each(1..20)
   releases = [1.0, 1.1, 1.2, 1.3, 1.4].map(noise => Release(0.01, noise, steps))
-  var ledger = Ledger(renyi.epsilon(releases, 1e-5), 1e-5), open = List<Reservation>()
-  for release in releases {
-    open.push(ledger.reserve(release) catch _ { panic("they all fit") })
-  }
-
-  open.reverse()
-  for reservation in take open { ledger.commit(take reservation) }
+  var ledger = Ledger(renyi.epsilon(releases, 1e-5), 1e-5)
+  record_in_reverse(edit ledger, releases)
   expect ledger.entries == releases.reversed()
   expect ledger.budget * (1.0 - 1e-14) <= ledger.spent <= ledger.budget
+}
+
+test "the last of a plan still fits when the jobs before it finished out of order" {
+  plan = [1.0, 1.1, 1.2, 1.3, 1.4].map(noise => Release(0.01, noise, 500))
+  var ledger = Ledger(renyi.epsilon(plan, 1e-5), 1e-5)
+  record_in_reverse(edit ledger, plan[..4])
+  expect record(edit ledger, plan[4]) succeeds
+}
+
+test "a full ledger can be rebuilt from entries that were committed out of order" {
+  steps = each(1..20)
+  plan = [1.0, 1.1, 1.2, 1.3, 1.4].map(noise => Release(0.01, noise, steps))
+  var ledger = Ledger(renyi.epsilon(plan, 1e-5), 1e-5), rebuilt = Ledger(ledger.budget, 1e-5)
+  record_in_reverse(edit ledger, plan)
+  for entry in ledger.entries { expect record(edit rebuilt, entry) succeeds }
+  expect contents(rebuilt) == contents(ledger)
 }
 
 test "a ledger that isn't holding a release panics rather than commit or cancel it" {
