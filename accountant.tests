@@ -126,6 +126,34 @@ test "no part of a list costs more than the whole, in any order" (seed: u32) {
   for size in 1..=shuffled.size { expect tightest(shuffled[..size], delta) <= limit }
 }
 
+// A budget is compared to the last digit, and jobs finish in any order, so this allows no rounding.
+test "the same steps cost exactly the same, however they're ordered or split up" (seed: u32) {
+  var rng = random.new(seed), pieces = List<Release>()
+  whole = some_releases(edit rng) + some_releases(edit rng)
+  for r in whole {
+    first = rng.below(r.steps)
+    if first > 0 { pieces.push(Release(r.rate, r.noise, first)) }
+    pieces.push(Release(r.rate, r.noise, r.steps - first))
+  }
+
+  rng.shuffle(edit pieces)
+  (order, delta) = (1.0 + spread(edit rng, -2.0, 3.0), spread(edit rng, -12.0, -0.01))
+  expect divergence(pieces, order) == divergence(whole, order)
+  expect tightest(pieces, delta) == tightest(whole, delta)
+}
+
+// Mechanisms that tie on one setting have to be put in order by the other.
+test "releases that share a rate or a noise multiplier cost the same in any order" (seed: u32) {
+  var rng = random.new(seed), releases = List<Release>()
+  for rate in [0.01, 0.02, 0.03] {
+    for noise in [1.0, 1.5, 2.0] { releases.push(Release(rate, noise, 1 + rng.below(1000))) }
+  }
+
+  expected = tightest(releases, 1e-5)
+  rng.shuffle(edit releases)
+  expect tightest(releases, 1e-5) == expected
+}
+
 // The other tests that draw releases keep to the settings that people use.
 test "even for wild settings, no order across the whole range beats the search" (seed: u32) {
   var rng = random.new(seed), releases = List<Release>()
