@@ -31,7 +31,8 @@ fn mechanisms_of(releases: [Release]) -> List<Mechanism> {
     same.steps += release.steps
   }
 
-  mechanisms.values()
+  // A sum's rounding depends on its order, which mustn't decide whether releases fit in a budget.
+  mechanisms.values().sorted_by(each => (each.rate, each.noise))
 }
 
 spec fn steps_in_mechanisms(mechanisms: [Mechanism], kind: Release) -> Int {

@@ -115,6 +115,13 @@ test "a tiny release can lower epsilon's last digit, but nothing that a ledger s
   expect ledger.spent == alone and ledger.needed_for(tiny) == alone
   record(edit ledger, tiny)
   expect ledger.spent == alone
+
+  // Here the first only fits while the tiny one is pending.
+  var full = Ledger(alone.nextafter(0.0), delta)
+  held = full.reserve(tiny)
+  record(edit full, first) catch _ { panic("they fit together") }
+  full.cancel(take held)
+  expect full.spent == full.budget
 }
 
 test "steps add past the largest Int" {
@@ -131,14 +138,13 @@ test "only an infinite budget has room for a release with next to no noise" {
   expect unlimited.spent == F64.infinity()
 }
 
-// The curves are added in another order than `reserve` used, so their sum rounds differently.
 test "a full budget holds when its releases are committed in reverse" {
   steps = each(1..20)
   releases = [1.0, 1.1, 1.2, 1.3, 1.4].map(noise => Release(0.01, noise, steps))
   var ledger = Ledger(renyi.epsilon(releases, 1e-5), 1e-5)
   record_in_reverse(edit ledger, releases)
   expect ledger.entries == releases.reversed()
-  expect ledger.budget * (1.0 - 1e-14) <= ledger.spent <= ledger.budget
+  expect ledger.spent == ledger.budget
 }
 
 test "the last of a plan still fits when the jobs before it finished out of order" {
