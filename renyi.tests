@@ -44,6 +44,11 @@ test "an unsampled release costs no more than by the classic formula, at any sca
   expect rho <= epsilon([Release(1.0, noise, 1)], delta) <= classic * (1.0 + 1e-14)
 }
 
+test "epsilon is the tightest even where the best order's square would overflow" {
+  (release, delta, order) = (Release(1.0, 1e200, 1), 1e-202, 2.7e200)
+  expect epsilon([release], delta) <= plain.epsilon_at(order, divergence([release], order), delta)
+}
+
 test "an epsilon, a delta or an order that's out of range is refused" {
   expect [-5e-324, F64.nan()].all(x => Epsilon.of(x) is none)
   expect [0.0, 1.0, F64.nan()].all(x => Delta.of(x) is none)
