@@ -173,6 +173,19 @@ test "even for wild settings, no order across the whole range beats the search" 
   }
 }
 
+// The search goes by slopes, which can underflow or overflow where the formula itself doesn't.
+test "wherever in the range of floats the best order is, no nearby order gives less" (seed: u32) {
+  var rng = random.new(seed)
+  scale = spread(edit rng, 0.0, 280.0)
+  releases = some_releases(edit rng).map(r => Release(r.rate, r.noise * scale, r.steps))
+  delta = spread(edit rng, -20.0, -12.0) / scale
+  found = search(releases, delta)
+  for offset in [-1.0, -0.01, -1e-4, 1e-4, 0.01, 1.0] {
+    there = formula_at(releases, delta, 1.0 + (found.at + offset).exp())
+    expect found.value <= there * (1.0 + 1e-10)
+  }
+}
+
 test "every extreme gives an epsilon that falls with more noise" {
   rate = each(5e-324, 1e-150, 1e-8, 0.5, 1.0 - 1e-16, 1.0)
   delta = each(5e-324, 1e-30, 1e-5, 1.0 - 1e-16)
