@@ -74,7 +74,8 @@ pub fn divergence(releases: [Release], order: Order) -> F64 {
 // releases' best orders, each divergence is then at most that release's epsilon, and one of those
 // epsilons has room for this term too.
 fn conversion_cost<T: Elementary>(power: T, delta: Delta) -> T {
-  cost = (-power.log1p() - delta.ln()) / power - power.powi(-1).log1p()
+  // This divides because the slope of `powi(-1)` underflows at a huge power.
+  cost = (-power.log1p() - delta.ln()) / power - (1.0 / power).log1p()
   cost.max(power * 0.0)
 }
 
