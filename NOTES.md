@@ -11,7 +11,14 @@
   that are chosen adaptively needs an order that's fixed in advance.
 - **Does "never decreases" cover `renyi.epsilon` too?** We take it to mean a ledger's `spent` only.
   `renyi.epsilon` can fall in its last digits, and stopping that would take a search for every prefix
-  of the list.
+  of the list. So a budget of exactly a plan's epsilon can refuse part of that plan. The alternative
+  is to grant a reservation that's over the budget by rounding.
+- **Should a reservation be tied to its ledger?** It isn't. If two ledgers each hold an equal release
+  and a caller swaps the reservations, nothing notices, and a job that ran can go unrecorded in its
+  own ledger. Telling ledgers apart takes either a name from the caller, or a random id and so a
+  `may use Random` grant in every program. Either would break today's callers.
+- **How long can a ledger get?** We assume some tens of thousands of entries, or some hundreds of
+  different settings. Each call goes through them all, so the time to fill one grows with the square.
 
 ## Rules that must always hold
 1. The epsilon that I'm told is a true bound on what my releases spent, and the tightest that any
@@ -27,13 +34,14 @@
 8. I can't copy a ledger and spend its budget twice, or use a reservation twice.
 
 ## Other rules
-- "Tightest" means by the conversion of Canonne, Kamath and Steinke, over every order from the first
-  float above 1.
+- "Tightest" means by the conversion of Canonne, Kamath and Steinke, but never below the divergence
+  (see the first question), over every order from the first float above 1.
 - A release that takes epsilon exactly to the budget is allowed.
 - An infinite budget refuses nothing. An epsilon or a divergence whose working overflows is infinite.
+- An epsilon or a divergence under about 1e-270 can lose its digits to underflow, and come out as 0.
 - Steps are totalled in 128 bits, so no release is refused for the size of the total.
 - Where order / noise is in the millions, `divergence` may return an upper bound and not the exact
-  value.
+  value, and it can be many times too high.
 - Reservations can be finished in any order, and entries are listed in the order of their commits.
-- Reservations of equal releases are interchangeable, even between ledgers that both hold one.
-- A ledger can't be saved. To rebuild one, reserve and commit its entries again.
+- A ledger can't be saved. To rebuild one, reserve and commit its entries again, and any pending
+  release that may have run. Rounding can refuse that if the budget was spent to its last digits.

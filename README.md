@@ -6,7 +6,8 @@ Newton steps over the order. That's usually far less than the plain sum of their
 
 Add it to a project with `stet add DIR privacy/renyi`, where DIR is this folder. Reserve each
 release before it runs, and then commit it, or cancel it if the job published nothing. A path that
-does neither doesn't compile.
+does neither doesn't compile. Keep one ledger for each dataset, and give each reservation back to the
+ledger that it came from.
 
 ```stet
 import privacy/renyi { Ledger, Release }
@@ -42,6 +43,9 @@ demo/main.stet also handles a crashed job and a refusal. Run it with `stet run d
 | `renyi.epsilon(releases, delta)` | Returns the epsilon of any list of releases, such as `ledger.entries` at another delta. |
 | `renyi.plain_sum(releases, delta)` | Returns the sum of their own epsilons. |
 | `renyi.divergence(releases, order)` | Returns their total Rényi curve at one order. |
+
+The curve and the search don't depend on the order of the releases, even in their last digits. The
+plain sum's last digits do, and so can epsilon's where the two are equal but for rounding.
 
 `ledger.spent` never falls, and `needed_for` is never below it. `renyi.epsilon` has no memory, so
 adding a release that costs next to nothing can lower its last digits, by rounding. A budget of
@@ -83,7 +87,8 @@ out, so none of them says that an epsilon is a true guarantee.
 ## What the compiler refuses
 Your program can't forget, reuse or make up a reservation, copy a ledger, write to its fields, or
 get a release that wasn't validated. test/misuse.sh tries each of those. A panic can still lose a
-reservation, which then holds its room for good.
+reservation, which then holds its room for good. Nothing stops a program from starting a second
+ledger for the same data, or from swapping the reservations of equal releases between two ledgers.
 
 ## What's only tested
 The numbers themselves aren't proved: that the curve and the conversion formula are right, that the
@@ -91,12 +96,13 @@ search ends and finds the best order, and so that the epsilon is a true guarante
 
 - **The curve and the epsilon** are compared with high-precision values from reference/values.py (to
   12 digits), with the binomial formula at whole orders, and with direct integration at other
-  orders. The search is compared with orders across the range.
+  orders. The search is compared with orders across the range, and both are tried on shuffled lists.
 - **The guarantee** is checked against the true privacy loss, which loss.tests works out with no
   Rényi divergence, both for adding a record and for removing one. That covers single steps, random
   mixes of two to four releases of up to about 300 steps each, and a few runs of up to 14,063 steps.
   Longer runs and extreme settings have only the comparisons above.
-- **The ledger** is compared with plain lists, and is shared by jobs that run at once.
+- **The ledger** is compared with plain lists, and is shared by jobs that run at once. That
+  `commit` and `cancel` accept every reservation of the ledger's own is only tested.
 
 ## What's checked at run time
 Each of these would be a panic: an epsilon that's negative or a NaN, a budget, a delta or an order
