@@ -1,17 +1,23 @@
 // A record of releases, kept within a budget.
 
 import ./accountant { Delta, Epsilon }
+import ./names { Name, uses_of }
 import ./release { Release }
 
 // The entries together are (spent, delta)-private. A ledger can't be copied, since each copy could
 // spend the whole budget.
 pub unique type Ledger {
+  pub readonly name: Name?,
   pub readonly budget: Epsilon,
   pub readonly delta: Delta,
   // The releases that have been committed, oldest first.
   pub readonly entries: List<Release> = [],
+  // Each entry's job, at the same position.
+  pub readonly entry_names: List<Name?> = [],
   // The releases that are reserved, and haven't been committed or cancelled yet.
   pub readonly pending: List<Release> = [],
+  // Each pending release's job, at the same position.
+  pub readonly pending_names: List<Name?> = [],
   // Each pending release's own epsilon, so that it's searched for only once.
   pending_epsilons: List<Epsilon> = [],
   pub readonly spent: Epsilon = 0.0,
@@ -39,13 +45,23 @@ pub unique type Ledger {
   claim @steps == @entries.sum(entry => entry.steps)
   // Nothing that was committed is left out of the reported epsilon.
   claim @spent >= min(accountant.tightest(@entries, @delta), min(@plain_sum, @budget))
+  claim @entry_names.size == @entries.size and @pending_names.size == @pending.size
+  // No job is pending twice, committed twice, or both pending and committed.
+  claim every job: Name {
+    uses_of(@entry_names, job) + uses_of(@pending_names, job) <= 1
+  }
   claim every method {
-    @spent >= old @spent and @budget == old @budget and @delta == old @delta
+    @spent >= old @spent and @name == old @name and @budget == old @budget and @delta == old @delta
   }
 
 // Holds a release's share of the budget. Every path has to pass it to `commit` or `cancel`, on the
 // ledger that it came from.
-pub unique type Reservation { pub readonly release: Release } must finish
+pub unique type Reservation {
+  pub readonly release: Release,
+  // The job's name.
+  pub readonly name: Name?,
+  ledger_name: Name?,
+} must finish
 
 // `needed` is the epsilon of the entries, the pending releases and the refused one together.
 pub data OverBudget { needed: Epsilon, budget: Epsilon }
@@ -56,11 +72,24 @@ pub OverBudget is Shown {
   }
 }
 
-pub fn Ledger.new(budget: Epsilon, delta: Delta) -> Ledger {
+pub type BadName = empty | already_pending | already_committed
+
+pub BadName is Shown {
+  fn text(self) -> Text {
+    match self {
+      :empty => "a job's name can't be empty"
+      :already_pending => "a job of that name is already pending"
+      :already_committed => "a job of that name is already committed"
+    }
+  }
+}
+
+pub fn Ledger.new(budget: Epsilon, delta: Delta, name: Str? = none) -> Ledger {
+  claim result.name == names.given(name)
   claim result.budget == budget and result.delta == delta and result.spent == 0.0
   claim result.entries.is_empty() and result.pending.is_empty()
 
-  Ledger { budget, delta }
+  Ledger { name: names.given(name), budget, delta }
 }
 
 // Returns the epsilon that would be spent if this release and all the pending ones were committed.
@@ -98,30 +127,74 @@ pub fn Ledger.reserve(edit self, release: Release) -> Reservation fails OverBudg
     result.release == release and @pending == old @pending + [release]
   }
 
+  claim if succeeds {
+    result.name is none and @pending_names == old @pending_names + [none]
+  }
+
   claim if fails OverBudget(refusal) {
     refusal.needed == @needed_for(release) and refusal.budget == @budget
   }
 
   claim @has_record_of(old self)
 
+  @grant(release, name: none)
+}
+
+// Like `reserve`, for a job with a name that no entry or pending release has.
+pub fn Ledger.reserve_as(edit self, name: Str, release: Release) -> Reservation
+    fails BadName | OverBudget {
+  spec is_free =
+    not name.is_empty() and not (old @entry_names + old @pending_names).any(each => each == name)
+
+  claim succeeds == (is_free and (old self).needed_for(release) <= @budget)
+  claim if not is_free { fails BadName }
+  claim if fails { identical(self, old self) }
+  claim if succeeds {
+    result.release == release and @pending == old @pending + [release]
+  }
+
+  claim if succeeds {
+    result.name == name and @pending_names == old @pending_names + [result.name]
+  }
+
+  claim if fails OverBudget(refusal) {
+    refusal.needed == @needed_for(release) and refusal.budget == @budget
+  }
+
+  claim @has_record_of(old self)
+
+  job = names.given(name) else fail BadName.empty
+  if @pending_names.has(job) { fail BadName.already_pending }
+  if @entry_names.has(job) { fail BadName.already_committed }
+  @grant(release, name: job)
+}
+
+fn Ledger.grant(edit self, release: Release, name: Name?) -> Reservation fails OverBudget {
+  proved require name is none or not (@entry_names.has(name) or @pending_names.has(name))
+
   alone: Epsilon = accountant.tightest([release], @delta)
   needed = @needed_with(release, alone)
   if needed > @budget { fail OverBudget { needed, budget: @budget } }
   @approved = proof_only(@entries + @pending + [release])
   @pending.push(release)
+  @pending_names.push(name)
   @pending_epsilons.push(alone)
-  Reservation { release }
+  Reservation { release, name, ledger_name: @name }
 }
 
 // Records a release that has run. It can't be refused, since the privacy is already spent.
 pub fn Ledger.commit(edit self, take reservation: Reservation) {
   claim @entries == old @entries + [old reservation.release]
   claim is_permutation(@pending + [old reservation.release], old @pending)
+  claim @entry_names == old @entry_names + [old reservation.name]
+  claim is_permutation(@pending_names + [old reservation.name], old @pending_names)
   claim @spent <= max(old @spent, accountant.tightest(@entries, @delta))
 
-  Reservation { release } = take reservation
-  alone = @end_reservation(release)
+  at = @position_of(reservation)
+  Reservation { release, name, .. } = take reservation
+  alone = @remove_pending(at)
   @entries.push(release)
+  @entry_names.push(name)
   @steps += release.steps
   @plain_sum += alone
   proof accountant.sum_with_one_more(old @entries, release, @delta)
@@ -141,22 +214,38 @@ pub fn Ledger.cancel(edit self, take reservation: Reservation) {
     @pending + [old reservation.release] == old @pending
   }
 
-  Reservation { release } = take reservation
-  _ = @end_reservation(release)
+  claim is_permutation(@pending_names + [old reservation.name], old @pending_names)
+
+  at = @position_of(reservation)
+  Reservation { .. } = take reservation
+  _ = @remove_pending(at)
 }
 
-// Returns the release's own epsilon. Equal releases are interchangeable, and taking the last lets
-// `cancel` undo `reserve` exactly.
-fn Ledger.end_reservation(edit self, release: Release) -> Epsilon {
-  at = @pending.find_last_where(each => each == release)
-    else panic("this reservation is from another ledger")
+// Returns where the reservation's job is among the pending ones. Equal releases with no name are
+// interchangeable, and taking the last lets `cancel` undo `reserve` exactly.
+fn Ledger.position_of(self, reservation: Reservation) -> Int {
+  if reservation.ledger_name == @name {
+    for at in reverse 0..@pending.size {
+      if @pending[at] == reservation.release and @pending_names[at] == reservation.name {
+        return at
+      }
+    }
+  }
+
+  panic("this reservation is from another ledger")
+}
+
+// Returns the release's own epsilon.
+fn Ledger.remove_pending(edit self, at: Int) -> Epsilon {
   _ = @pending.remove(at)
+  _ = @pending_names.remove(at)
   @pending_epsilons.remove(at)
 }
 
 // Whether the two differ at most in what's pending.
 pub spec fn Ledger.has_record_of(self, other: Ledger) -> Bool {
   @entries == other.entries
+    and @entry_names == other.entry_names
     and @spent == other.spent
     and @plain_sum == other.plain_sum
     and @steps == other.steps

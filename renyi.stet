@@ -10,6 +10,7 @@ pub module
 
 import ./accountant
 import ./ledger
+import ./names
 import ./release
 
 pub type Release = release.Release
@@ -17,6 +18,8 @@ pub type InvalidRelease = release.InvalidRelease
 pub type Ledger = ledger.Ledger
 pub type Reservation = ledger.Reservation
 pub type OverBudget = ledger.OverBudget
+pub type BadName = ledger.BadName
+pub type Name = names.Name
 pub type Epsilon = accountant.Epsilon
 pub type Delta = accountant.Delta
 pub type Order = accountant.Order
