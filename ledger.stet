@@ -1,5 +1,6 @@
 // A record of releases, kept within a budget.
 
+import json
 import ./accountant { Delta, Epsilon }
 import ./names { Name, uses_of }
 import ./release { Release }
@@ -18,6 +19,8 @@ pub unique type Ledger {
   pub readonly pending: List<Release> = [],
   // Each pending release's job, at the same position.
   pub readonly pending_names: List<Name?> = [],
+  // The pending jobs that have no reservation out.
+  parked_names: Set<Name> = Set(),
   // Each pending release's own epsilon, so that it's searched for only once.
   pending_epsilons: List<Epsilon> = [],
   pub readonly spent: Epsilon = 0.0,
@@ -50,12 +53,13 @@ pub unique type Ledger {
   claim every job: Name {
     uses_of(@entry_names, job) + uses_of(@pending_names, job) <= 1
   }
+  claim every job in @parked_names { @pending_names.has(job) }
   claim every method {
     @spent >= old @spent and @name == old @name and @budget == old @budget and @delta == old @delta
   }
 
-// Holds a release's share of the budget. Every path has to pass it to `commit` or `cancel`, on the
-// ledger that it came from.
+// Holds a release's share of the budget. Every path has to pass it to `commit`, `cancel` or `park`,
+// on the ledger that it came from.
 pub unique type Reservation {
   pub readonly release: Release,
   // The job's name.
@@ -82,6 +86,12 @@ pub BadName is Shown {
       :already_committed => "a job of that name is already committed"
     }
   }
+}
+
+pub data NotParked { name: Text }
+
+pub NotParked is Shown {
+  fn text(self) -> Text { "no job named {json.quote(@name)} is parked" }
 }
 
 pub fn Ledger.new(budget: Epsilon, delta: Delta, name: Str? = none) -> Ledger {
@@ -135,7 +145,7 @@ pub fn Ledger.reserve(edit self, release: Release) -> Reservation fails OverBudg
     refusal.needed == @needed_for(release) and refusal.budget == @budget
   }
 
-  claim @has_record_of(old self)
+  claim @has_record_of(old self) and @parked_names == old @parked_names
 
   @grant(release, name: none)
 }
@@ -161,7 +171,7 @@ pub fn Ledger.reserve_as(edit self, name: Str, release: Release) -> Reservation
     refusal.needed == @needed_for(release) and refusal.budget == @budget
   }
 
-  claim @has_record_of(old self)
+  claim @has_record_of(old self) and @parked_names == old @parked_names
 
   job = names.given(name) else fail BadName.empty
   if @pending_names.has(job) { fail BadName.already_pending }
@@ -188,6 +198,7 @@ pub fn Ledger.commit(edit self, take reservation: Reservation) {
   claim is_permutation(@pending + [old reservation.release], old @pending)
   claim @entry_names == old @entry_names + [old reservation.name]
   claim is_permutation(@pending_names + [old reservation.name], old @pending_names)
+  claim @parked_names == old @parked_names
   claim @spent <= max(old @spent, accountant.tightest(@entries, @delta))
 
   at = @position_of(reservation)
@@ -208,7 +219,7 @@ pub fn Ledger.commit(edit self, take reservation: Reservation) {
 
 // Gives back the room of a release that published nothing.
 pub fn Ledger.cancel(edit self, take reservation: Reservation) {
-  claim @has_record_of(old self)
+  claim @has_record_of(old self) and @parked_names == old @parked_names
   claim is_permutation(@pending + [old reservation.release], old @pending)
   claim if (old @pending).last() == old reservation.release {
     @pending + [old reservation.release] == old @pending
@@ -221,10 +232,48 @@ pub fn Ledger.cancel(edit self, take reservation: Reservation) {
   _ = @remove_pending(at)
 }
 
+// Gives up a named reservation, and leaves its release pending until the job is resumed.
+pub fn Ledger.park(edit self, take reservation: Reservation) {
+  claim identical(self, Ledger { ..old self, parked_names: @parked_names })
+  claim old reservation.name is some(job) and (old self).is_out(job) and @is_parked(job)
+  claim every other: Name {
+    other == old reservation.name or @is_parked(other) == (old self).is_parked(other)
+  }
+
+  _ = @position_of(reservation)
+  Reservation { name, .. } = take reservation
+  @parked_names.add(name else panic("a reservation with no name can't be parked"))
+}
+
+// Returns the names of the parked jobs, in the order that they were reserved.
+pub fn Ledger.parked(self) -> List<Name> {
+  claim every job: Name { result.has(job) == @is_parked(job) }
+
+  @pending_names.filter_map(name => name).filter(job => @parked_names.has(job))
+}
+
+// Gives back a parked job's reservation.
+pub fn Ledger.resume(edit self, name: Str) -> Reservation fails NotParked {
+  claim succeeds == (old self).is_parked(name)
+  claim if fails { identical(self, old self) }
+  claim identical(self, Ledger { ..old self, parked_names: @parked_names })
+  claim every job: Name {
+    @is_parked(job) == (job != name and (old self).is_parked(job))
+  }
+
+  claim if succeeds { result.name == name and @holds(result.name, result.release) }
+
+  if not @parked_names.swap_remove(name) { fail NotParked { name } }
+  at = @pending_names.find_where(each => each == name) else panic("a parked job is pending")
+  Reservation { release: @pending[at], name: @pending_names[at], ledger_name: @name }
+}
+
 // Returns where the reservation's job is among the pending ones. Equal releases with no name are
 // interchangeable, and taking the last lets `cancel` undo `reserve` exactly.
 fn Ledger.position_of(self, reservation: Reservation) -> Int {
-  if reservation.ledger_name == @name {
+  // A parked job has no reservation out, so this one would be a second, as from before a restore.
+  is_parked = reservation.name is some(job) and @parked_names.has(job)
+  if reservation.ledger_name == @name and not is_parked {
     for at in reverse 0..@pending.size {
       if @pending[at] == reservation.release and @pending_names[at] == reservation.name {
         return at
@@ -240,6 +289,20 @@ fn Ledger.remove_pending(edit self, at: Int) -> Epsilon {
   _ = @pending.remove(at)
   _ = @pending_names.remove(at)
   @pending_epsilons.remove(at)
+}
+
+pub spec fn Ledger.is_parked(self, job: Str) -> Bool { @parked_names.has(job) }
+
+// Whether a caller has the job's reservation.
+pub spec fn Ledger.is_out(self, job: Name) -> Bool {
+  @pending_names.has(job) and not @is_parked(job)
+}
+
+// Whether the release is pending under that name.
+pub spec fn Ledger.holds(self, name: Name?, release: Release) -> Bool {
+  any at in 0..@pending.size {
+    @pending_names.get(at) == some(name) and @pending[at] == release
+  }
 }
 
 // Whether the two differ at most in what's pending.

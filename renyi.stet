@@ -19,6 +19,7 @@ pub type Ledger = ledger.Ledger
 pub type Reservation = ledger.Reservation
 pub type OverBudget = ledger.OverBudget
 pub type BadName = ledger.BadName
+pub type NotParked = ledger.NotParked
 pub type Name = names.Name
 pub type Epsilon = accountant.Epsilon
 pub type Delta = accountant.Delta

@@ -44,20 +44,25 @@ commit='ledger.commit(take reservation)'
 cancel='ledger.cancel(take reservation)'
 
 accepted "$reserve" "if Env.args().is_empty() { $commit } else { $cancel }"
+accepted 'ledger.park(ledger.reserve_as("jan", release))' 'ledger.commit(ledger.resume("jan"))'
 
 # A reservation can't be forgotten, on any path.
 refused not-finished '_ = ledger.reserve(release)'
 refused not-finished "$reserve" "if Env.args().is_empty() { $commit }"
 refused not-finished "$reserve" 'if Env.args().is_empty() { return }' "$commit"
 refused not-finished "$reserve" '_ = renyi.Release(2.0, 1.0, 1)' "$commit"
-refused not-yours 'renyi.Reservation { release: _ } = ledger.reserve(release)'
+refused not-finished '_ = ledger.reserve_as("jan", release)'
+refused not-finished '_ = ledger.resume("jan")'
+refused not-yours 'renyi.Reservation { .. } = ledger.reserve(release)'
 
 # Nor can it be used twice, made up, or changed to another release.
 refused use-after-move "$reserve" 'ledger.commit(reservation)' "$commit"
 refused use-after-move "$reserve" 'ledger.cancel(reservation)' "$commit"
+refused use-after-move "$reserve" 'ledger.park(reservation)' "$commit"
 refused unmet-trait "$reserve" 'ledger.cancel(copy reservation)' "$commit"
 refused private-field 'ledger.commit(renyi.Reservation { release })'
 refused private-field "var $reserve" 'reservation.release = release' "$commit"
+refused private-field "var $reserve" 'reservation.name = none' "$commit"
 
 # A ledger can be moved, but a copy could spend the budget again.
 spend='ledger.commit(ledger.reserve(release))'
@@ -73,6 +78,9 @@ done
 refused private-field 'ledger.steps = 0'
 refused private-field 'ledger.entries.clear()'
 refused private-field 'ledger.pending.clear()'
+refused private-field 'ledger.name = none'
+refused private-field 'ledger.entry_names.clear()'
+refused private-field 'ledger.pending_names.clear()'
 
 # A release can't skip its validation.
 refused private-field '_ = renyi.Release { rate: 2.0, noise: 1.0, steps: 0 }'

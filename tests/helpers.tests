@@ -27,6 +27,16 @@ pub fn record_as(edit ledger: Ledger, name: Str, release: Release) {
   ledger.commit(ledger.reserve_as(name, release))
 }
 
+pub type Ending = commit | cancel | park
+
+pub fn finish(edit ledger: Ledger, take reservation: Reservation, ending: Ending) {
+  match ending {
+    :commit => ledger.commit(take reservation)
+    :cancel => ledger.cancel(take reservation)
+    :park => ledger.park(take reservation)
+  }
+}
+
 // Returns the message that the work panics with, or none if it returns.
 pub fn panic_of(work: fn()) -> Text? {
   sim.allow_panics(1)

@@ -3,7 +3,7 @@
 import renyi { Ledger, Release }
 import tasks
 
-shared port Shared = Ledger { reserve, commit, cancel, needed_for }
+shared port Shared = Ledger { reserve, commit, cancel, needed_for, reserve_as, park, resume }
 
 // Returns whether the job published its release.
 fn run_job(release: Release, works: Bool) -> Bool {
@@ -23,4 +23,31 @@ test "jobs that run at once can't share the same room in the budget"
   })
 
   expect Shared.needed_for(release) == renyi.epsilon(List.filled(4, release), 1e-5)
+}
+
+// Returns whether this worker got the job, which it holds for a while and then parks.
+fn work_on(job: Str, release: Release, is_new: Bool) -> Bool {
+  reservation = (if is_new {
+    Shared.reserve_as(job, release)
+  } else {
+    Shared.resume(job)
+  }) catch _ {
+    return false
+  }
+
+  _ = tasks.sleep(1h)
+  Shared.park(take reservation)
+  true
+}
+
+test "of the workers that ask for a job at once, only one gets its reservation"
+    with Shared = Ledger(2.0, 1e-5) {
+  release = Release(0.01, 4.0, 10_000)
+  simulate(only: [], () => {
+    for is_new in [true, false, false] {
+      expect tasks.map_index(3, _ => work_on("jan", release, is_new)).count(got => got) == 1
+    }
+  })
+
+  expect Shared.needed_for(release) == renyi.epsilon([release, release], 1e-5)
 }

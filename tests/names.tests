@@ -1,5 +1,5 @@
-import renyi { BadName, Ledger, OverBudget, Release, Reservation }
-import ./helpers { delta, panic_of, record_as, reserved, training }
+import renyi { BadName, Ledger, OverBudget, Release }
+import ./helpers { Ending, delta, finish, panic_of, record_as, reserved, training }
 
 test "a ledger with an empty name is unnamed" {
   expect Ledger(3.0, delta, name: "census").name == "census"
@@ -43,15 +43,6 @@ test "a name that's empty or in use is refused before the budget is looked at" {
   // Cancelling frees a name, and one that was over the budget was never taken.
   ledger.cancel(take feb)
   expect record_as(edit ledger, each("feb", "mar"), training()) succeeds
-}
-
-type Ending = commit | cancel
-
-fn finish(edit ledger: Ledger, take reservation: Reservation, ending: Ending) {
-  match ending {
-    :commit => ledger.commit(take reservation)
-    :cancel => ledger.cancel(take reservation)
-  }
 }
 
 // Expects `taker` to panic at a reservation of `giver`'s, while it has `held` out itself.
