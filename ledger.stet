@@ -3,6 +3,7 @@
 import json
 import ./accountant { Delta, Epsilon }
 import ./names { Name, uses_of }
+import ./record { Job, Record }
 import ./release { Release }
 
 // The entries together are (spent, delta)-private. A ledger can't be copied, since each copy could
@@ -289,6 +290,24 @@ fn Ledger.remove_pending(edit self, at: Int) -> Epsilon {
   _ = @pending.remove(at)
   _ = @pending_names.remove(at)
   @pending_epsilons.remove(at)
+}
+
+// Returns the ledger's record as text, for the caller to store.
+pub fn Ledger.save(self) -> Text { record.write(@to_record()) }
+
+internal fn Ledger.to_record(self) -> Record {
+  Record {
+    name: @name,
+    budget: @budget,
+    delta: @delta,
+    spent: @spent,
+    entries: jobs_of(@entry_names, @entries),
+    pending: jobs_of(@pending_names, @pending),
+  }
+}
+
+fn jobs_of(job_names: [Name?], releases: [Release]) -> List<Job> {
+  List.filled_by(releases.size, at => Job { name: job_names[at], release: releases[at] })
 }
 
 pub spec fn Ledger.is_parked(self, job: Str) -> Bool { @parked_names.has(job) }
