@@ -17,7 +17,7 @@ import json
 import sha256
 import ./accountant { Delta, Epsilon }
 import ./names { Name }
-import ./release { Release }
+import ./release { InvalidRelease, Release }
 
 const heading = "renyi ledger "
 const version = 1
@@ -31,6 +31,24 @@ pub data Record {
   spent: Epsilon,
   entries: List<Job>,
   pending: List<Job>,
+}
+
+// Why a text can't be restored. Lines are counted from 1.
+pub type BadRecord =
+  | unknown_version(Int)
+  | damaged
+  | bad_line(Int)
+  | bad_release(Int, InvalidRelease)
+
+pub BadRecord is Shown {
+  fn text(self) -> Text {
+    match self {
+      :unknown_version(found) => "the text's format is version {found}, and only {version} is known"
+      :damaged => "the text doesn't match its checksum, so it was cut short or changed"
+      :bad_line(line) => "line {line} isn't one that a ledger could have saved there"
+      :bad_release(line, reason) => "line {line} has an invalid release: {reason}"
+    }
+  }
 }
 
 pub fn write(record: Record) -> Text {
@@ -50,3 +68,70 @@ fn release_text(release: Release) -> Text {
 }
 
 fn name_text(name: Name?) -> Text { json.quote(name else return "none") }
+
+// Undoes `write`. Whether a ledger could hold the record is for the ledger to check.
+pub fn parse(text: Str) -> Record fails BadRecord {
+  // This comes first, since another version may have another checksum.
+  found = version_in(text.cut('\n').0)
+  if found is some(other) and other != version { fail :unknown_version(other) }
+  (body, _) = text.cut_last_text("sha256 ")
+  if text[body.size..] != last_line_for(body) { fail :damaged }
+  if found is none { fail :bad_line(1) }
+
+  lines = body.lines()
+  var record = Record {
+    name: parse_name(field(lines, 2, "name "), 2),
+    budget: Epsilon.of(float_field(lines, 3, "budget ")) else fail :bad_line(3),
+    delta: Delta.of(float_field(lines, 4, "delta ")) else fail :bad_line(4),
+    spent: Epsilon.of(float_field(lines, 5, "spent ")) else fail :bad_line(5),
+    entries: [],
+    pending: [],
+  }
+
+  for line in 6..=lines.size {
+    match lines[line - 1].cut(' ') {
+      ("entry", some(rest)) => record.entries.push(parse_job(rest, line))
+      ("pending", some(rest)) => record.pending.push(parse_job(rest, line))
+      else => fail :bad_line(line)
+    }
+  }
+
+  record
+}
+
+fn version_in(line: Str) -> Int? { (try line.strip_prefix(heading)).to_int() }
+
+// Returns what follows the label on that line.
+fn field(lines: [Str], line: Int, label: Str) -> Str fails BadRecord {
+  lines.get(line - 1)?.strip_prefix(label) else fail :bad_line(line)
+}
+
+fn float_field(lines: [Str], line: Int, label: Str) -> F64 fails BadRecord {
+  parse_float(field(lines, line, label), line)
+}
+
+fn parse_job(text: Str, line: Int) -> Job fails BadRecord {
+  (release, name) = text.cut_text(" name ")
+  Job {
+    release: parse_release(release, line),
+    name: parse_name(name else fail :bad_line(line), line),
+  }
+}
+
+fn parse_release(text: Str, line: Int) -> Release fails BadRecord {
+  ["rate", rate, "noise", noise, "steps", steps] = text.split_n(' ', 6) else fail :bad_line(line)
+  count = steps.to_int() else fail :bad_line(line)
+  Release(parse_float(rate, line), parse_float(noise, line), count) catch InvalidRelease(reason) {
+    fail :bad_release(line, reason)
+  }
+}
+
+fn parse_float(text: Str, line: Int) -> F64 fails BadRecord {
+  text.to_float() else text.to_inf_or_nan() else fail :bad_line(line)
+}
+
+fn parse_name(text: Str, line: Int) -> Name? fails BadRecord {
+  if text == "none" { return none }
+  name: Name = names.given(json.unquote(text)) else fail :bad_line(line)
+  name
+}
