@@ -3,7 +3,7 @@
 import json
 import ./accountant { Delta, Epsilon }
 import ./names { Name, uses_of }
-import ./record { Job, Record }
+import ./record { BadRecord, Job, Record, releases_of }
 import ./release { Release }
 
 // The entries together are (spent, delta)-private. A ledger can't be copied, since each copy could
@@ -210,12 +210,16 @@ pub fn Ledger.commit(edit self, take reservation: Reservation) {
   @steps += release.steps
   @plain_sum += alone
   proof accountant.sum_with_one_more(old @entries, release, @delta)
+  @spent = max(@spent, cost_of(@entries, @plain_sum, @budget, @delta))
+}
 
-  // Three bounds are true of the entries: the search's, the plain sum, and the budget, which
-  // `reserve` checked for these releases and perhaps more. In exact arithmetic the first is the
-  // lowest and never falls, so the other comparisons only keep rounding from showing.
-  searched: Epsilon = accountant.tightest(@entries, @delta)
-  @spent = max(@spent, min(searched, min(@plain_sum, @budget)))
+// Three bounds are true of the entries: the search's, the plain sum, and the budget, which
+// `reserve` checked for these releases and perhaps more. In exact arithmetic the first is the
+// lowest and never falls, so the other comparisons, here and with `spent`, only keep rounding from
+// showing.
+fn cost_of(entries: [Release], plain_sum: Epsilon, budget: Epsilon, delta: Delta) -> Epsilon {
+  searched: Epsilon = accountant.tightest(entries, delta)
+  min(searched, min(plain_sum, budget))
 }
 
 // Gives back the room of a release that published nothing.
@@ -308,6 +312,59 @@ internal fn Ledger.to_record(self) -> Record {
 
 fn jobs_of(job_names: [Name?], releases: [Release]) -> List<Job> {
   List.filled_by(releases.size, at => Job { name: job_names[at], release: releases[at] })
+}
+
+// Returns the ledger that saved the text, which has to have this name. Each named job that was
+// pending is parked. An unnamed one may have run, and can't be asked for, so it's committed.
+pub fn Ledger.restore(text: Str, name: Str? = none) -> Ledger fails BadRecord {
+  saved = record.parse(text)
+  if saved.name != names.given(name) { fail :other_ledger(saved.name) }
+  Ledger.from_record(saved)
+}
+
+// This doesn't replay the releases, which would take a search for each over all those before it.
+internal fn Ledger.from_record(saved: Record) -> Ledger fails BadRecord {
+  (budget, delta) = (saved.budget, saved.delta)
+  if record.repeated_name(saved.entries + saved.pending) is some(job) { fail :repeated_name(job) }
+  approved = releases_of(saved.entries + saved.pending)
+  if not fits(approved, budget, delta) { fail :over_budget }
+
+  var entries = releases_of(saved.entries), spent = saved.spent
+  var plain_sum = accountant.plain_sum(entries, delta)
+  if spent > min(plain_sum, budget) { fail :spent_too_much }
+  if spent < cost_of(entries, plain_sum, budget, delta) { fail :spent_too_little }
+
+  unnamed = saved.pending.filter(job => job.name is none)
+  for job in unnamed {
+    entries.push(job.release)
+    plain_sum += accountant.tightest([job.release], delta)
+  }
+
+  if not unnamed.is_empty() {
+    spent = max(spent, cost_of(entries, plain_sum, budget, delta))
+  }
+
+  named = saved.pending.filter(job => job.name is not none)
+  Ledger {
+    name: saved.name,
+    budget,
+    delta,
+    entries,
+    entry_names: (saved.entries + unnamed).map(job => job.name),
+    pending: releases_of(named),
+    pending_names: named.map(job => job.name),
+    parked_names: Set.of(named.filter_map(job => job.name)),
+    pending_epsilons: named.map(job => accountant.tightest([job.release], delta)),
+    spent,
+    plain_sum,
+    steps: entries.sum(entry => i128(entry.steps)),
+    approved: proof_only(approved),
+  }
+}
+
+// Whether `reserve` would grant the releases together.
+fn fits(releases: [Release], budget: Epsilon, delta: Delta) -> Bool {
+  accountant.tightest(releases, delta) <= budget or accountant.plain_sum(releases, delta) <= budget
 }
 
 pub spec fn Ledger.is_parked(self, job: Str) -> Bool { @parked_names.has(job) }

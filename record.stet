@@ -39,6 +39,11 @@ pub type BadRecord =
   | damaged
   | bad_line(Int)
   | bad_release(Int, InvalidRelease)
+  | other_ledger(Name?)
+  | repeated_name(Name)
+  | over_budget
+  | spent_too_little
+  | spent_too_much
 
 pub BadRecord is Shown {
   fn text(self) -> Text {
@@ -47,9 +52,27 @@ pub BadRecord is Shown {
       :damaged => "the text doesn't match its checksum, so it was cut short or changed"
       :bad_line(line) => "line {line} isn't one that a ledger could have saved there"
       :bad_release(line, reason) => "line {line} has an invalid release: {reason}"
+      :other_ledger(none) => "the text is from a ledger with no name"
+      :other_ledger(name) => "the text is from the ledger named {name_text(name)}"
+      :repeated_name(name) => "two jobs are named {name_text(name)}"
+      :over_budget => "the releases don't fit in the budget"
+      :spent_too_little => "the epsilon spent is less than the entries cost"
+      :spent_too_much => "the epsilon spent is more than the budget, or than the entries' plain sum"
     }
   }
 }
+
+// Returns the first name that two jobs share.
+pub fn repeated_name(jobs: [Job]) -> Name? {
+  var seen = Set<Name>()
+  for job in jobs {
+    if job.name is some(name) and not seen.add(name) { return name }
+  }
+
+  none
+}
+
+pub fn releases_of(jobs: [Job]) -> List<Release> { jobs.map(job => job.release) }
 
 pub fn write(record: Record) -> Text {
   var text = "{heading}{version}\nname {name_text(record.name)}\n"

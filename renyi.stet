@@ -11,6 +11,7 @@ pub module
 import ./accountant
 import ./ledger
 import ./names
+import ./record
 import ./release
 
 pub type Release = release.Release
@@ -20,6 +21,7 @@ pub type Reservation = ledger.Reservation
 pub type OverBudget = ledger.OverBudget
 pub type BadName = ledger.BadName
 pub type NotParked = ledger.NotParked
+pub type BadRecord = record.BadRecord
 pub type Name = names.Name
 pub type Epsilon = accountant.Epsilon
 pub type Delta = accountant.Delta

@@ -1,7 +1,9 @@
 // What the tests of names, parking and restarts share.
 
+import codec
 import renyi { Ledger, Release, Reservation }
 import runtime
+import sha256
 import sim
 import tasks
 
@@ -25,6 +27,26 @@ pub fn reserved(edit ledger: Ledger, name: Str?, release: Release = training()) 
 
 pub fn record_as(edit ledger: Ledger, name: Str, release: Release) {
   ledger.commit(ledger.reserve_as(name, release))
+}
+
+pub fn resume_and_park(edit ledger: Ledger, name: Str) { ledger.park(ledger.resume(name)) }
+
+// Expects the two to agree in all that a caller can read, but for which jobs are parked.
+pub fn expect_same(a: Ledger, b: Ledger) {
+  expect (a.name, a.budget, a.delta) == (b.name, b.budget, b.delta)
+  expect (a.entries, a.entry_names) == (b.entries, b.entry_names)
+  expect (a.pending, a.pending_names) == (b.pending, b.pending_names)
+  expect (a.spent, a.plain_sum, a.steps) == (b.spent, b.plain_sum, b.steps)
+  expect a.save() == b.save()
+}
+
+pub fn restarted(ledger: Ledger) -> Ledger { Ledger.restore(ledger.save(), ledger.name) }
+
+// Changes a saved text, and gives it the right checksum.
+pub fn forged(text: Str, from: Str, to: Str) -> Text {
+  expect text.contains(from)
+  body = text.cut_last_text("sha256 ").0.replace_first(from, to)
+  "{body}sha256 {codec.hex(sha256.sha256(body))}\n"
 }
 
 pub type Ending = commit | cancel | park

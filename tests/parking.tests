@@ -1,7 +1,5 @@
 import renyi { BadName, Ledger, NotParked, OverBudget, Release }
-import ./helpers { Ending, delta, finish, panic_of, record_as, reserved, training }
-
-fn resume_and_park(edit ledger: Ledger, name: Str) { ledger.park(ledger.resume(name)) }
+import ./helpers { Ending, delta, finish, panic_of, record_as, reserved, resume_and_park, training }
 
 test "a parked job holds its room and its name" {
   var ledger = Ledger(1.5, delta)
