@@ -4,7 +4,7 @@ import json
 import ./accountant { Delta, Epsilon }
 import ./names { Name, uses_of }
 import ./record { BadRecord, Job, Record, releases_of }
-import ./release { Release }
+import ./release { Release, copies, is_part_of }
 
 // The entries together are (spent, delta)-private. A ledger can't be copied, since each copy could
 // spend the whole budget.
@@ -29,8 +29,9 @@ pub unique type Ledger {
   pub readonly plain_sum: Epsilon = 0.0,
   // The sum of the entries' steps. No list of Ints can overflow it.
   pub readonly steps: i128 = 0,
-  // The releases that `reserve` last found to fit in the budget together.
-  approved: ProofOnly<List<Release>> = proof_only([]),
+  // The releases that were last found to fit in the budget together. By rounding, a part of them
+  // may not, so `save` can need them all to show that it's within the budget.
+  approved: List<Release> = [],
 }
   // Whatever has run or may yet run is part of one list of releases that fits in the budget. This
   // doesn't rely on `spent`, which `commit` caps.
@@ -186,7 +187,7 @@ fn Ledger.grant(edit self, release: Release, name: Name?) -> Reservation fails O
   alone: Epsilon = accountant.tightest([release], @delta)
   needed = @needed_with(release, alone)
   if needed > @budget { fail OverBudget { needed, budget: @budget } }
-  @approved = proof_only(@entries + @pending + [release])
+  @approved = @entries + @pending + [release]
   @pending.push(release)
   @pending_names.push(name)
   @pending_epsilons.push(alone)
@@ -307,6 +308,7 @@ internal fn Ledger.to_record(self) -> Record {
     spent: @spent,
     entries: jobs_of(@entry_names, @entries),
     pending: jobs_of(@pending_names, @pending),
+    approved: if fits(@entries + @pending, @budget, @delta) { [] } else { @approved },
   }
 }
 
@@ -326,8 +328,9 @@ pub fn Ledger.restore(text: Str, name: Str? = none) -> Ledger fails BadRecord {
 internal fn Ledger.from_record(saved: Record) -> Ledger fails BadRecord {
   (budget, delta) = (saved.budget, saved.delta)
   if record.repeated_name(saved.entries + saved.pending) is some(job) { fail :repeated_name(job) }
-  approved = releases_of(saved.entries + saved.pending)
-  if not fits(approved, budget, delta) { fail :over_budget }
+  held = releases_of(saved.entries + saved.pending)
+  approved = if saved.approved.is_empty() { held } else { saved.approved }
+  if not (is_part_of(held, approved) and fits(approved, budget, delta)) { fail :over_budget }
 
   var entries = releases_of(saved.entries), spent = saved.spent
   var plain_sum = accountant.plain_sum(entries, delta)
@@ -358,7 +361,7 @@ internal fn Ledger.from_record(saved: Record) -> Ledger fails BadRecord {
     spent,
     plain_sum,
     steps: entries.sum(entry => i128(entry.steps)),
-    approved: proof_only(approved),
+    approved,
   }
 }
 
@@ -388,8 +391,4 @@ pub spec fn Ledger.has_record_of(self, other: Ledger) -> Bool {
     and @spent == other.spent
     and @plain_sum == other.plain_sum
     and @steps == other.steps
-}
-
-spec fn copies(releases: [Release], release: Release) -> Int {
-  releases.count(each => each == release)
 }

@@ -31,6 +31,9 @@ pub data Record {
   spent: Epsilon,
   entries: List<Job>,
   pending: List<Job>,
+  // Usually empty. If rounding puts the jobs' releases over the budget by themselves, this has the
+  // releases that were granted together, which include them and do fit.
+  approved: List<Release> = [],
 }
 
 // Why a text can't be restored. Lines are counted from 1.
@@ -79,6 +82,7 @@ pub fn write(record: Record) -> Text {
   text += "budget {record.budget}\ndelta {record.delta}\nspent {record.spent}\n"
   for job in record.entries { text += "entry {job_text(job)}\n" }
   for job in record.pending { text += "pending {job_text(job)}\n" }
+  for release in record.approved { text += "approved {release_text(release)}\n" }
   text + last_line_for(text)
 }
 
@@ -115,6 +119,7 @@ pub fn parse(text: Str) -> Record fails BadRecord {
     match lines[line - 1].cut(' ') {
       ("entry", some(rest)) => record.entries.push(parse_job(rest, line))
       ("pending", some(rest)) => record.pending.push(parse_job(rest, line))
+      ("approved", some(rest)) => record.approved.push(parse_release(rest, line))
       else => fail :bad_line(line)
     }
   }

@@ -31,3 +31,24 @@ pub fn Release.new(rate: F64, noise: F64, steps: Int) -> Release fails InvalidRe
   if steps < 1 { fail :bad_steps }
   Release { rate, noise, steps }
 }
+
+pub spec fn copies(releases: [Release], release: Release) -> Int {
+  releases.count(each => each == release)
+}
+
+// Whether `whole` has each release at least as often as `part` does.
+pub fn is_part_of(part: [Release], whole: [Release]) -> Bool {
+  claim result == every release: Release { copies(part, release) <= copies(whole, release) }
+
+  (needed, available) = (tally(part), tally(whole))
+  needed.all((key, count) => count <= (available.get(key) else 0))
+}
+
+fn tally(releases: [Release]) -> Map<(u64, u64, Int), Int> {
+  var counts = Map<(u64, u64, Int), Int>()
+  for release in releases { counts.increment(release.key()) }
+
+  counts
+}
+
+fn Release.key(self) -> (u64, u64, Int) { (@rate.bits(), @noise.bits(), @steps) }
