@@ -32,6 +32,9 @@ pub unique type Ledger {
   // The releases that were last found to fit in the budget together. By rounding, a part of them
   // may not, so `save` can need them all to show that it's within the budget.
   approved: List<Release> = [],
+  // What `approved` was before the newest reservation, so that cancelling that leaves no trace in
+  // the saved text. It's none once anything has been committed or cancelled.
+  approved_before: List<Release>? = none,
 }
   // Whatever has run or may yet run is part of one list of releases that fits in the budget. This
   // doesn't rely on `spent`, which `commit` caps.
@@ -39,6 +42,15 @@ pub unique type Ledger {
     or accountant.sum_of_epsilons(@approved, @delta) <= @budget
   claim every release: Release {
     copies(@entries, release) + copies(@pending, release) <= copies(@approved, release)
+  }
+  claim if @approved_before is some(before) {
+    not @pending.is_empty()
+      and (accountant.tightest(before, @delta) <= @budget
+        or accountant.sum_of_epsilons(before, @delta) <= @budget)
+      and every release: Release {
+        copies(@entries, release) + copies(@pending[..@pending.size - 1], release)
+          <= copies(before, release)
+      }
   }
   claim @spent <= @budget
   claim @spent <= @plain_sum
@@ -187,7 +199,7 @@ fn Ledger.grant(edit self, release: Release, name: Name?) -> Reservation fails O
   alone: Epsilon = accountant.tightest([release], @delta)
   needed = @needed_with(release, alone)
   if needed > @budget { fail OverBudget { needed, budget: @budget } }
-  @approved = @entries + @pending + [release]
+  @approved_before = replace(edit @approved, @entries + @pending + [release])
   @pending.push(release)
   @pending_names.push(name)
   @pending_epsilons.push(alone)
@@ -205,6 +217,7 @@ pub fn Ledger.commit(edit self, take reservation: Reservation) {
 
   at = @position_of(reservation)
   Reservation { release, name, .. } = take reservation
+  @approved_before = none
   alone = @remove_pending(at)
   @entries.push(release)
   @entry_names.push(name)
@@ -236,6 +249,7 @@ pub fn Ledger.cancel(edit self, take reservation: Reservation) {
   at = @position_of(reservation)
   Reservation { .. } = take reservation
   _ = @remove_pending(at)
+  if @approved_before.take() is some(before) and at == @pending.size { @approved = before }
 }
 
 // Gives up a named reservation, and leaves its release pending until the job is resumed.

@@ -53,6 +53,15 @@ test "a ledger whose entry only fitted beside a cancelled release is restored, a
   expect restarted(ledger).spent == together
 }
 
+test "reserving and then cancelling leaves even that ledger's text as it was" {
+  var ledger = full_ledger()
+  before = ledger.save()
+  for _ in 0..2 {
+    ledger.cancel(ledger.reserve(tiny()))
+    expect ledger.save() == before
+  }
+}
+
 test "a text can't excuse its releases with others that are over the budget, or leave them out" {
   text = full_ledger().save()
   [.., entry, first, second, _] = text.lines() else panic("it has more lines")
