@@ -1,6 +1,7 @@
 // Runs generated calls on a ledger and on two plain lists, and compares them after each one.
 
-import renyi { Ledger, Release, Reservation }
+import renyi { Ledger, Name, Release, Reservation }
+import ./helpers { Ending, finish }
 
 // With so few kinds, equal releases are often pending at once.
 table Kind       | rate: F64 | noise: F64 | steps: Int {
@@ -55,4 +56,112 @@ test "the ledger agrees with plain lists" (calls: Calls) {
 
   for reservation in take open { ledger.cancel(take reservation) }
   expect ledger.pending.is_empty()
+}
+
+// With so few names, they often clash.
+table Label | name: Str? {
+  unnamed   | none
+  empty     | ""
+  jan       | "jan"
+  feb       | "feb"
+  mar       | "mar"
+}
+
+type Step = reserve(Label, Kind) | finish(u8, Ending) | resume(Label) | restart
+type Steps = List<Step> where it.size <= 24
+
+data Job { name: Name?, release: Release, is_parked: Bool = false }
+type Model { entries: List<Job> = [], pending: List<Job> = [] }
+
+// Returns whether it was granted.
+fn Model.reserve(edit self, name: Str?, release: Release) -> Bool {
+  jobs = @entries + @pending
+  if name == "" or (name is not none and jobs.any(job => job.name == name)) { return false }
+  if renyi.epsilon(jobs.map(job => job.release) + [release], delta) > budget { return false }
+  @pending.push(Job { name, release })
+  true
+}
+
+fn Model.finish(edit self, name: Name?, release: Release, ending: Ending) {
+  at = @pending.find_last_where(job => job == Job { name, release }) else panic("it isn't out")
+  match ending {
+    :commit => @entries.push(@pending.remove(at))
+    :cancel => _ = @pending.remove(at)
+    :park => @pending[at].is_parked = true
+  }
+}
+
+// Returns the job's release, if it was parked.
+fn Model.resume(edit self, name: Str) -> Release? {
+  edit job = try @pending.first_where(each => each.name == name and each.is_parked)
+  job.is_parked = false
+  job.release
+}
+
+fn Model.restart(edit self) {
+  @entries += @pending.filter(job => job.name is none)
+  @pending.retain(job => job.name is not none)
+  for edit job in @pending { job.is_parked = true }
+}
+
+fn Model.expect_to_match(self, ledger: Ledger) {
+  committed = @entries.map(job => job.release)
+  expect ledger.entries == committed and ledger.entry_names == @entries.map(job => job.name)
+  expect ledger.pending == @pending.map(job => job.release)
+  expect ledger.pending_names == @pending.map(job => job.name)
+  expect ledger.parked() == @pending.filter(job => job.is_parked).filter_map(job => job.name)
+  expect ledger.steps == committed.sum(release => release.steps)
+  expect ledger.spent.is_near(renyi.epsilon(committed, delta), 1e-14)
+  expect ledger.plain_sum == renyi.plain_sum(committed, delta)
+}
+
+test "the ledger agrees with plain lists of jobs, across parking and restarts" (steps: Steps) {
+  set_time_limit(120s)
+  var ledger = Ledger(budget, delta, name: "census"), open = List<Reservation>(), model = Model {}
+  for step in steps {
+    (spent_before, text_before, count) = (ledger.spent, ledger.save(), open.size)
+    match step {
+      :reserve(label, kind) => {
+        release = Release(kind.rate, kind.noise, kind.steps) catch _ { panic("it's valid") }
+        open.push(
+          if label.name is some(name) {
+            ledger.reserve_as(name, release)
+          } else {
+            ledger.reserve(release)
+          }
+        ) catch _ {
+          expect ledger.save() == text_before
+        }
+
+        expect (open.size > count) == model.reserve(label.name, release)
+      }
+      :finish(number, chosen) => if pick(edit open, number) is some(reservation) {
+        ending = if reservation.name is none and chosen == :park { Ending.commit } else { chosen }
+        model.finish(reservation.name, reservation.release, ending)
+        finish(edit ledger, take reservation, ending)
+      }
+      :resume(label) => {
+        name = label.name else "unknown"
+        open.push(ledger.resume(name)) catch _ {}
+        expect model.resume(name)
+          == if open.size > count { some(open[count].release) } else { none }
+        expect ledger.save() == text_before
+      }
+      :restart => {
+        // The reservations die with the program, after it has saved.
+        while open.pop() is some(reservation) { ledger.cancel(take reservation) }
+        ledger = Ledger.restore(text_before, "census") catch _ { panic("it was refused") }
+        model.restart()
+      }
+    }
+
+    model.expect_to_match(ledger)
+    expect spent_before <= ledger.spent <= min(budget, ledger.plain_sum)
+    names_in_use = open.filter_map(each => each.name)
+      + ledger.parked()
+      + ledger.entry_names.filter_map(name => name)
+    expect Set.of(names_in_use).size == names_in_use.size
+  }
+
+  for reservation in take open { ledger.cancel(take reservation) }
 }

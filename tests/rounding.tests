@@ -1,9 +1,9 @@
 // Restarts ledgers whose last digits depend on how they were filled.
 
 import random
-import renyi { Ledger, Release, Reservation }
-import ../samples { some_releases, spread }
-import ./helpers { expect_same, forged, record_as, reserved, restarted }
+import renyi { Ledger, Release }
+import ../samples { spread }
+import ./helpers { expect_same, finish, forged, record_as, reserved, restarted }
 
 const delta = 1.3179527865725364e-06
 
@@ -77,31 +77,38 @@ test "a text can't excuse its releases with others that are over the budget, or 
   expect Ledger.restore(forged(text, from, to)) fails :over_budget
 }
 
-// The plan's cheap releases often cost less than rounding, or make the plain sum the lower number.
+// The search's answer for these is above their plain sum, whose last digit depends on their order.
+test "a ledger whose entries only fitted in the order reserved is restored" {
+  plan = [
+    Release(0.003995042581867729, 3.7290716112721896, 17),
+    Release(2.0562980796466686e-07, 71.38891909390435, 1),
+    Release(2.11e-7, 76.0, 1),
+  ]
+
+  plan_delta = 0.00245597962516917
+  var ledger = Ledger(renyi.plain_sum(plan, plan_delta), plan_delta)
+  for at, release in plan { ledger.park(ledger.reserve_as("job {at}", release)) }
+  for job in ledger.parked().reversed() { ledger.commit(ledger.resume(job)) }
+  expect renyi.epsilon(ledger.entries, plan_delta) > ledger.budget
+  expect_same(restarted(ledger), ledger)
+}
+
+// The budget is the epsilon of them all, and many of their parts are a float over it.
 test "a budget that's exact to its last digit is restored, however its jobs end" (seed: u32) {
-  var rng = random.new(seed), plan = some_releases(edit rng)
-  plan.truncate(1)
-  for _ in 0..=rng.below(4) {
-    plan.push(Release(spread(edit rng, -12.0, -5.0), spread(edit rng, 0.5, 2.0), 1))
-  }
-
-  plan_delta = spread(edit rng, -12.0, -1.0)
-  var ledger = Ledger(renyi.epsilon(plan, plan_delta), plan_delta), open = List<Reservation>()
+  set_time_limit(120s)
+  var rng = random.new(seed), plan: List<Release> = [tiny()]
+  for _ in 0..rng.below(3) { plan.push(Release(spread(edit rng, -12.0, -9.0), 10.0, 1)) }
   rng.shuffle(edit plan)
-  for at, release in plan {
-    open.push(ledger.reserve_as("job {at}", release)) catch _ {}
+  plan.push(large())
+
+  var ledger = Ledger(renyi.epsilon(plan, delta), delta)
+  for at, release in plan { ledger.park(ledger.reserve_as("job {at}", release)) }
+  var jobs = ledger.parked()
+  rng.shuffle(edit jobs)
+  for job in jobs {
+    finish(edit ledger, ledger.resume(job), if rng.below(3) == 0 { :cancel } else { :commit })
+    restored = restarted(ledger)
+    expect_same(restored, ledger)
+    if rng.below(2) == 0 { ledger = restored }
   }
-
-  while not open.is_empty() {
-    reservation = open.remove(rng.below(open.size))
-    if rng.below(2) == 0 {
-      ledger.commit(take reservation)
-    } else {
-      ledger.cancel(take reservation)
-    }
-
-    expect_same(restarted(ledger) catch _ { panic("it was refused") }, ledger)
-  }
-
-  for reservation in take open { ledger.cancel(take reservation) }
 }
