@@ -3,7 +3,7 @@
 import json
 import ./accountant { Delta, Epsilon }
 import ./names { Name, uses_of }
-import ./record { BadRecord, Job, Record, releases_of }
+import ./record { BadRecord, Job, Record, names_of, releases_of }
 import ./release { Release, copies, is_part_of }
 
 // The entries together are (spent, delta)-private. A ledger can't be copied, since each copy could
@@ -198,6 +198,7 @@ fn Ledger.grant(edit self, release: Release, name: Name?) -> Reservation fails O
 
   alone: Epsilon = accountant.tightest([release], @delta)
   needed = @needed_with(release, alone)
+  prove needed == @needed_for(release)
   if needed > @budget { fail OverBudget { needed, budget: @budget } }
   @approved_before = replace(edit @approved, @entries + @pending + [release])
   @pending.push(release)
@@ -217,7 +218,6 @@ pub fn Ledger.commit(edit self, take reservation: Reservation) {
 
   at = @position_of(reservation)
   Reservation { release, name, .. } = take reservation
-  @approved_before = none
   alone = @remove_pending(at)
   @entries.push(release)
   @entry_names.push(name)
@@ -240,16 +240,19 @@ fn cost_of(entries: [Release], plain_sum: Epsilon, budget: Epsilon, delta: Delta
 pub fn Ledger.cancel(edit self, take reservation: Reservation) {
   claim @has_record_of(old self) and @parked_names == old @parked_names
   claim is_permutation(@pending + [old reservation.release], old @pending)
-  claim if (old @pending).last() == old reservation.release {
+  claim if (old @pending).last() == old reservation.release
+      and (old @pending_names).last() == some(old reservation.name) {
     @pending + [old reservation.release] == old @pending
+      and @pending_names + [old reservation.name] == old @pending_names
   }
 
   claim is_permutation(@pending_names + [old reservation.name], old @pending_names)
 
   at = @position_of(reservation)
   Reservation { .. } = take reservation
+  undone = @approved_before.take()
   _ = @remove_pending(at)
-  if @approved_before.take() is some(before) and at == @pending.size { @approved = before }
+  if undone is some(before) and at == @pending.size { @approved = before }
 }
 
 // Gives up a named reservation, and leaves its release pending until the job is resumed.
@@ -291,6 +294,13 @@ pub fn Ledger.resume(edit self, name: Str) -> Reservation fails NotParked {
 // Returns where the reservation's job is among the pending ones. Equal releases with no name are
 // interchangeable, and taking the last lets `cancel` undo `reserve` exactly.
 fn Ledger.position_of(self, reservation: Reservation) -> Int {
+  claim 0 <= result < @pending.size and reservation.ledger_name == @name
+  claim @pending[result] == reservation.release and @pending_names[result] == reservation.name
+  claim if reservation.name is some(job) { @is_out(job) }
+  claim every later in result + 1..@pending.size {
+    @pending[later] != reservation.release or @pending_names[later] != reservation.name
+  }
+
   // A parked job has no reservation out, so this one would be a second, as from before a restore.
   is_parked = reservation.name is some(job) and @parked_names.has(job)
   if reservation.ledger_name == @name and not is_parked {
@@ -306,6 +316,10 @@ fn Ledger.position_of(self, reservation: Reservation) -> Int {
 
 // Returns the release's own epsilon.
 fn Ledger.remove_pending(edit self, at: Int) -> Epsilon {
+  proved require 0 <= at < @pending.size
+  proved require if @pending_names[at] is some(job) { not @is_parked(job) }
+
+  @approved_before = none
   _ = @pending.remove(at)
   _ = @pending_names.remove(at)
   @pending_epsilons.remove(at)
@@ -352,9 +366,16 @@ internal fn Ledger.from_record(saved: Record) -> Ledger fails BadRecord {
   if spent < cost_of(entries, plain_sum, budget, delta) { fail :spent_too_little }
 
   unnamed = saved.pending.filter(job => job.name is none)
-  for job in unnamed {
+  for at, job in unnamed {
+    invariant entries == releases_of(saved.entries) + releases_of(unnamed[..at])
+    invariant identical(plain_sum, accountant.sum_of_epsilons(entries, delta))
+      and spent <= plain_sum
+    invariant at > 0 or spent >= cost_of(entries, plain_sum, budget, delta)
+
+    proof accountant.sum_with_one_more(entries, job.release, delta)
+    alone: Epsilon = accountant.tightest([job.release], delta)
     entries.push(job.release)
-    plain_sum += accountant.tightest([job.release], delta)
+    plain_sum += alone
   }
 
   if not unnamed.is_empty() {
@@ -362,14 +383,15 @@ internal fn Ledger.from_record(saved: Record) -> Ledger fails BadRecord {
   }
 
   named = saved.pending.filter(job => job.name is not none)
+  proof record.split_by_name(saved.entries, saved.pending)
   Ledger {
     name: saved.name,
     budget,
     delta,
     entries,
-    entry_names: (saved.entries + unnamed).map(job => job.name),
+    entry_names: names_of(saved.entries) + names_of(unnamed),
     pending: releases_of(named),
-    pending_names: named.map(job => job.name),
+    pending_names: names_of(named),
     parked_names: Set.of(named.filter_map(job => job.name)),
     pending_epsilons: named.map(job => accountant.tightest([job.release], delta)),
     spent,
@@ -381,6 +403,10 @@ internal fn Ledger.from_record(saved: Record) -> Ledger fails BadRecord {
 
 // Whether `reserve` would grant the releases together.
 fn fits(releases: [Release], budget: Epsilon, delta: Delta) -> Bool {
+  claim result
+    == (accountant.tightest(releases, delta) <= budget
+      or accountant.sum_of_epsilons(releases, delta) <= budget)
+
   accountant.tightest(releases, delta) <= budget or accountant.plain_sum(releases, delta) <= budget
 }
 

@@ -41,12 +41,20 @@ pub fn is_part_of(part: [Release], whole: [Release]) -> Bool {
   claim result == every release: Release { copies(part, release) <= copies(whole, release) }
 
   (needed, available) = (tally(part), tally(whole))
-  needed.all((key, count) => count <= (available.get(key) else 0))
+  part.all(release => (needed.get(release.key()) else 0) <= (available.get(release.key()) else 0))
 }
 
 fn tally(releases: [Release]) -> Map<(u64, u64, Int), Int> {
+  claim every each: Release { (result.get(each.key()) else 0) == copies(releases, each) }
+
   var counts = Map<(u64, u64, Int), Int>()
-  for release in releases { counts.increment(release.key()) }
+  for at, release in releases {
+    invariant every each: Release {
+      (counts.get(each.key()) else 0) == copies(releases[..at], each)
+    }
+
+    counts.increment(release.key())
+  }
 
   counts
 }
