@@ -159,7 +159,7 @@ pub fn Ledger.reserve(edit self, release: Release) -> Reservation fails OverBudg
     refusal.needed == @needed_for(release) and refusal.budget == @budget
   }
 
-  claim @has_record_of(old self) and @parked_names == old @parked_names
+  claim @has_record_of(old self) and identical(@parked_names, old @parked_names)
 
   @grant(release, name: none)
 }
@@ -185,7 +185,7 @@ pub fn Ledger.reserve_as(edit self, name: Str, release: Release) -> Reservation
     refusal.needed == @needed_for(release) and refusal.budget == @budget
   }
 
-  claim @has_record_of(old self) and @parked_names == old @parked_names
+  claim @has_record_of(old self) and identical(@parked_names, old @parked_names)
 
   job = names.given(name) else fail BadName.empty
   if @pending_names.has(job) { fail BadName.already_pending }
@@ -213,7 +213,7 @@ pub fn Ledger.commit(edit self, take reservation: Reservation) {
   claim is_permutation(@pending + [old reservation.release], old @pending)
   claim @entry_names == old @entry_names + [old reservation.name]
   claim is_permutation(@pending_names + [old reservation.name], old @pending_names)
-  claim @parked_names == old @parked_names
+  claim identical(@parked_names, old @parked_names)
   claim @spent <= max(old @spent, accountant.tightest(@entries, @delta))
 
   at = @position_of(reservation)
@@ -238,7 +238,7 @@ fn cost_of(entries: [Release], plain_sum: Epsilon, budget: Epsilon, delta: Delta
 
 // Gives back the room of a release that published nothing.
 pub fn Ledger.cancel(edit self, take reservation: Reservation) {
-  claim @has_record_of(old self) and @parked_names == old @parked_names
+  claim @has_record_of(old self) and identical(@parked_names, old @parked_names)
   claim is_permutation(@pending + [old reservation.release], old @pending)
   claim if (old @pending).last() == old reservation.release
       and (old @pending_names).last() == some(old reservation.name) {
@@ -329,24 +329,46 @@ fn Ledger.remove_pending(edit self, at: Int) -> Epsilon {
 pub fn Ledger.save(self) -> Text { record.write(@to_record()) }
 
 internal fn Ledger.to_record(self) -> Record {
+  claim is_possible(result)
+  claim result.name == @name
+    and result.budget == @budget
+    and result.delta == @delta
+    and result.spent == @spent
+  claim identical(releases_of(result.entries), @entries)
+    and names_of(result.entries) == @entry_names
+  claim identical(releases_of(result.pending), @pending)
+    and names_of(result.pending) == @pending_names
+
+  (entries, pending) = (jobs_of(@entry_names, @entries), jobs_of(@pending_names, @pending))
+  held = @entries + @pending
+  prove identical(entries.map(job => job.release) + pending.map(job => job.release), held)
+  prove held.is_empty() or copies(@approved, held[0]) > 0
+  proof record.count_names(entries, pending)
   Record {
     name: @name,
     budget: @budget,
     delta: @delta,
     spent: @spent,
-    entries: jobs_of(@entry_names, @entries),
-    pending: jobs_of(@pending_names, @pending),
-    approved: if fits(@entries + @pending, @budget, @delta) { [] } else { @approved },
+    entries,
+    pending,
+    approved: if fits(held, @budget, @delta) { [] } else { @approved },
   }
 }
 
 fn jobs_of(job_names: [Name?], releases: [Release]) -> List<Job> {
+  proved require job_names.size == releases.size
+
+  claim identical(releases_of(result), releases) and names_of(result) == job_names
+
   List.filled_by(releases.size, at => Job { name: job_names[at], release: releases[at] })
 }
 
 // Returns the ledger that saved the text, which has to have this name. Each named job that was
 // pending is parked. An unnamed one may have run, and can't be asked for, so it's committed.
 pub fn Ledger.restore(text: Str, name: Str? = none) -> Ledger fails BadRecord {
+  claim if succeeds { result.name == names.given(name) }
+  claim if succeeds { result.is_restored_from(record.parse(text)) }
+
   saved = record.parse(text)
   if saved.name != names.given(name) { fail :other_ledger(saved.name) }
   Ledger.from_record(saved)
@@ -354,6 +376,9 @@ pub fn Ledger.restore(text: Str, name: Str? = none) -> Ledger fails BadRecord {
 
 // This doesn't replay the releases, which would take a search for each over all those before it.
 internal fn Ledger.from_record(saved: Record) -> Ledger fails BadRecord {
+  claim succeeds == is_possible(saved)
+  claim if succeeds { result.is_restored_from(saved) }
+
   (budget, delta) = (saved.budget, saved.delta)
   if record.repeated_name(saved.entries + saved.pending) is some(job) { fail :repeated_name(job) }
   held = releases_of(saved.entries + saved.pending)
@@ -367,7 +392,7 @@ internal fn Ledger.from_record(saved: Record) -> Ledger fails BadRecord {
 
   unnamed = saved.pending.filter(job => job.name is none)
   for at, job in unnamed {
-    invariant entries == releases_of(saved.entries) + releases_of(unnamed[..at])
+    invariant identical(entries, releases_of(saved.entries) + releases_of(unnamed[..at]))
     invariant identical(plain_sum, accountant.sum_of_epsilons(entries, delta))
       and spent <= plain_sum
     invariant at > 0 or spent >= cost_of(entries, plain_sum, budget, delta)
@@ -410,6 +435,36 @@ fn fits(releases: [Release], budget: Epsilon, delta: Delta) -> Bool {
   accountant.tightest(releases, delta) <= budget or accountant.plain_sum(releases, delta) <= budget
 }
 
+// Whether the record keeps the rules that every ledger does.
+internal spec fn is_possible(saved: Record) -> Bool {
+  entries = saved.entries.map(job => job.release)
+  held = entries + saved.pending.map(job => job.release)
+  approved = if saved.approved.is_empty() { held } else { saved.approved }
+  most = min(accountant.sum_of_epsilons(entries, saved.delta), saved.budget)
+  (every name: Name {
+    (saved.entries + saved.pending).count(job => job.name == name) <= 1
+  })
+    and (every release: Release { copies(held, release) <= copies(approved, release) })
+    and (accountant.tightest(approved, saved.delta) <= saved.budget
+      or accountant.sum_of_epsilons(approved, saved.delta) <= saved.budget)
+    and min(accountant.tightest(entries, saved.delta), most) <= saved.spent <= most
+}
+
+internal spec fn Ledger.is_restored_from(self, saved: Record) -> Bool {
+  named = saved.pending.filter(job => job.name is not none)
+  committed = saved.entries + saved.pending.filter(job => job.name is none)
+  @name == saved.name
+    and @budget == saved.budget
+    and @delta == saved.delta
+    and identical(@entries, committed.map(job => job.release))
+    and @entry_names == committed.map(job => job.name)
+    and identical(@pending, named.map(job => job.release))
+    and @pending_names == named.map(job => job.name)
+    and (every job: Name { @is_parked(job) == @pending_names.has(job) })
+    and saved.spent <= @spent <= max(saved.spent, accountant.tightest(@entries, @delta))
+    and (committed.size > saved.entries.size or @spent == saved.spent)
+}
+
 pub spec fn Ledger.is_parked(self, job: Str) -> Bool { @parked_names.has(job) }
 
 // Whether a caller has the job's reservation.
@@ -431,4 +486,16 @@ pub spec fn Ledger.has_record_of(self, other: Ledger) -> Bool {
     and @spent == other.spent
     and @plain_sum == other.plain_sum
     and @steps == other.steps
+}
+
+// Whether the two agree in all that a caller can read or save.
+internal spec fn Ledger.looks_like(self, other: Ledger) -> Bool {
+  @has_record_of(other)
+    and @name == other.name
+    and @budget == other.budget
+    and @delta == other.delta
+    and @pending == other.pending
+    and @pending_names == other.pending_names
+    and identical(@parked_names, other.parked_names)
+    and @approved == other.approved
 }

@@ -1,14 +1,24 @@
 // Laws about several calls. This file is only here for its proofs, and users can't import it.
 
 import ./ledger { Ledger }
-import ./release { Release }
+import ./names { Name }
+import ./record
+import ./release { Release, copies }
 
 // Whether the reservation is refused or cancelled, nothing that a caller can read has changed.
 pub fn reserve_then_cancel(edit ledger: Ledger, release: Release) {
   claim ledger.has_record_of(old ledger) and ledger.pending == old ledger.pending
   claim ledger.budget == old ledger.budget and ledger.delta == old ledger.delta
+  claim ledger.looks_like(old ledger)
 
   ledger.cancel(ledger.reserve(release))
+}
+
+// The same holds of a named job, so its name is free again.
+pub fn reserve_as_then_cancel(edit ledger: Ledger, name: Str, release: Release) {
+  claim ledger.looks_like(old ledger)
+
+  ledger.cancel(ledger.reserve_as(name, release))
 }
 
 // With nothing else pending, a release takes `spent` to exactly what `needed_for` said beforehand.
@@ -18,4 +28,68 @@ pub fn reserve_then_commit(edit ledger: Ledger, release: Release) {
   }
 
   ledger.commit(ledger.reserve(release))
+}
+
+// This is `save` and then `restore`, without the text between them.
+pub fn restart(ledger: Ledger) -> Ledger {
+  claim succeeds
+
+  // A restart never gives budget back.
+  claim if succeeds {
+    result.budget == ledger.budget and result.delta == ledger.delta
+  }
+
+  claim if succeeds {
+    result.spent >= ledger.spent and result.entries.starts_with(ledger.entries)
+  }
+
+  claim if succeeds {
+    every release: Release {
+      copies(result.entries + result.pending, release)
+        == copies(ledger.entries + ledger.pending, release)
+    }
+  }
+
+  claim if succeeds {
+    every job: Name { result.is_parked(job) == ledger.pending_names.has(job) }
+  }
+
+  claim if succeeds and not ledger.pending_names.has(none) {
+    result.has_record_of(ledger)
+      and result.pending == ledger.pending
+      and result.pending_names == ledger.pending_names
+  }
+
+  saved = ledger.to_record()
+  spec named = saved.pending.filter(job => job.name is not none)
+  spec unnamed = saved.pending.filter(job => job.name is none)
+  proof record.split_by_name(saved.entries, saved.pending)
+  prove identical(
+    (saved.entries + saved.pending).map(job => job.release),
+    ledger.entries + ledger.pending,
+  )
+  prove if not ledger.pending_names.has(none) {
+    every job in saved.pending { job.name is not none }
+  }
+
+  prove if not ledger.pending_names.has(none) {
+    identical(named, saved.pending) and unnamed.is_empty()
+  }
+
+  restored = Ledger.from_record(saved)
+  prove identical(
+    restored.entries,
+    saved.entries.map(job => job.release) + unnamed.map(job => job.release),
+  )
+  prove identical(restored.pending, named.map(job => job.release))
+  prove every name: Name {
+    restored.pending_names.has(name) == saved.pending.any(job => job.name == name)
+  }
+
+  prove every name: Name {
+    ledger.pending_names.has(name) == saved.pending.any(job => job.name == name)
+  }
+
+  prove if not ledger.pending_names.has(none) { identical(restored.entries, ledger.entries) }
+  restored
 }

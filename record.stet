@@ -103,6 +103,13 @@ pub proof fn split_by_name(entries: [Job], pending: [Job]) {
   }
 }
 
+pub proof fn count_names(entries: [Job], pending: [Job]) {
+  claim every name: Name {
+    uses_of(entries.map(job => job.name), name) + uses_of(pending.map(job => job.name), name)
+      == (entries + pending).count(job => job.name == name)
+  }
+}
+
 pub fn write(record: Record) -> Text {
   var text = "{heading}{version}\nname {name_text(record.name)}\n"
   text += "budget {record.budget}\ndelta {record.delta}\nspent {record.spent}\n"
