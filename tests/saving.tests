@@ -1,4 +1,4 @@
-import renyi { BadName, Ledger, NotParked, OverBudget, Release }
+import renyi { BadName, BadRecord, Ledger, NotParked, OverBudget, Release }
 import ./helpers {
   delta, expect_same, forged, record_as, reserved, restarted, resume_and_park, training,
 }
@@ -174,4 +174,30 @@ test "a text that has spent less than its entries cost, or more than it could, i
     forged(forged(census_text, spent, "spent 2.6"), "budget 3", "budget 2.5"),
     "census",
   ) fails :spent_too_much
+}
+
+type FewReleases = List<Release> where it.size <= 3
+
+test "releases with any settings are restored or refused, and never panic" (
+  releases: FewReleases,
+  any_delta: renyi.Delta,
+  budget: renyi.Epsilon,
+) {
+  set_time_limit(120s)
+  lines = releases.map(r => "pending rate {r.rate} noise {r.noise} steps {r.steps} name none\n")
+  text = forged(Ledger(budget, any_delta).save(), "spent 0\n", "spent 0\n{lines.join("")}")
+  needed = renyi.epsilon(releases, any_delta)
+  if needed <= budget {
+    expect Ledger.restore(text).entries == releases and Ledger.restore(text).spent == needed
+  } else {
+    expect Ledger.restore(text) fails :over_budget
+  }
+}
+
+test "a refusal says why" {
+  expect "{BadRecord.other_ledger("north")}" == `the text is from the ledger named "north"`
+  expect "{BadRecord.other_ledger(none)}" == "the text is from a ledger with no name"
+  expect "{BadRecord.bad_release(6, :bad_steps)}"
+    == "line 6 has an invalid release: a release must have at least one step"
+  expect "{NotParked { name: "dec" }}" == `no job named "dec" is parked`
 }
