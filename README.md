@@ -6,8 +6,8 @@ Newton steps over the order. That's usually far less than the plain sum of their
 
 Add it to a project with `stet add DIR privacy/renyi`, where DIR is this folder. Reserve each
 release before it runs, and then commit it, or cancel it if the job published nothing. A path that
-does neither doesn't compile. Keep one ledger for each dataset, and give each reservation back to the
-ledger that it came from.
+forgets its reservation doesn't compile. Keep one ledger for each dataset, and give each reservation
+back to the ledger that it came from.
 
 ```stet
 import privacy/renyi { Ledger, Release }
@@ -33,13 +33,21 @@ demo/main.stet also handles a crashed job and a refusal. Run it with `stet run d
 | Call | What it does |
 |-|-|
 | `Release(rate, noise, steps)` | Describes a release. It fails with `InvalidRelease` unless the rate is in (0, 1], the noise multiplier is finite and above 0, and there's at least one step. |
-| `Ledger(budget, delta)` | Makes an empty ledger, whose budget is an epsilon. |
+| `Ledger(budget, delta, name)` | Makes an empty ledger, whose budget is an epsilon. If the name is left out or empty, it has none. |
 | `ledger.reserve(release)` | Returns a `Reservation`, or fails with `OverBudget`. Pending reservations count against the budget. |
+| `ledger.reserve_as(name, release)` | The same, for a named job. It first fails with `BadName` if the name is empty, pending or committed. |
 | `ledger.commit(take reservation)` | Records the release. It's never refused. |
-| `ledger.cancel(take reservation)` | Gives the room back. |
+| `ledger.cancel(take reservation)` | Gives the room back, and frees the job's name. |
+| `ledger.park(take reservation)` | Leaves a named job pending, with no reservation out. |
+| `ledger.parked()` | Returns the parked jobs' names, in the order reserved. |
+| `ledger.resume(name)` | Returns a parked job's reservation, or fails with `NotParked`. |
+| `ledger.save()` | Returns the ledger's record as text. |
+| `Ledger.restore(text, name)` | Returns the ledger that saved the text, or fails with `BadRecord`, which says why. Leave the name out if it has none. |
 | `ledger.needed_for(release)` | Returns the epsilon that `reserve` would compare with the budget. |
 | `ledger.spent`, `.delta` | The (epsilon, delta) guarantee of all that's committed. |
-| `ledger.entries`, `.pending`, `.steps`, `.plain_sum`, `.budget` | The rest of the record, to read only. |
+| `ledger.entries`, `.pending`, `.steps`, `.plain_sum`, `.budget`, `.name` | The rest of the record, to read only. |
+| `ledger.entry_names`, `.pending_names` | The job's name, or none, at each position of `entries` and `pending`. |
+| `reservation.release`, `.name` | What was reserved, and for which job. |
 | `renyi.epsilon(releases, delta)` | Returns the epsilon of any list of releases, such as `ledger.entries` at another delta. |
 | `renyi.plain_sum(releases, delta)` | Returns the sum of their own epsilons. |
 | `renyi.divergence(releases, order)` | Returns their total Rényi curve at one order. |
@@ -58,8 +66,62 @@ The guarantee is about adding or removing one record. It assumes that each step 
 independently, that the noise's standard deviation is `noise` times the L2 sensitivity, and that
 releases' settings aren't chosen from earlier releases' outputs (see NOTES.md).
 
-A ledger is kept in memory. Reserving and committing a release takes about 0.2 ms, plus about 0.1 ms
-for each different rate and noise multiplier in the ledger, and 0.05 ms for each thousand entries.
+Reserving and committing a release takes about 0.2 ms, plus about 0.1 ms for each different rate and
+noise multiplier in the ledger, and 0.05 ms for each thousand entries. Restoring takes
+about 0.25 ms for each release.
+
+## Across restarts
+The package touches no files, so you store the text. **Store it after reserving and before the job
+runs.** Then a crash can't lose a job that may have published something.
+
+```stet
+import io
+import privacy/renyi { Ledger, Release }
+
+const file: Path = "census.ledger"
+
+fn launch(job: Str) { Console.print("launching {job}") }  // Your job goes here.
+
+fn first_run() {
+  var ledger = Ledger(budget: 3.0, delta: 1e-5, name: "census")
+  ledger.park(ledger.reserve_as("jan", Release(rate: 0.005, noise: 1.1, steps: 3000)))
+  io.save(file, ledger.save())  // If this fails, the job doesn't run.
+  launch("jan")
+}
+
+fn after_restart() {
+  var ledger = Ledger.restore(io.read_text(file), name: "census")
+  // Cancel a job instead only if you know that it published nothing.
+  for job in ledger.parked() { ledger.commit(ledger.resume(job)) }
+  io.save(file, ledger.save())
+  Console.print(ledger.spent.to_fixed(2))  // 1.39
+}
+```
+
+Every named job that was pending comes back parked. An unnamed one may have run, and can't be asked
+for, so restoring commits it.
+
+**Text can't show that it's stale, restored twice or carefully forged,** so the rule against copying
+a ledger stops there. An old text forgets what was reserved since, and two ledgers restored from one
+text can each spend what's left. Keep only the latest, let one program at a time use it, and protect
+it as you would the data. Its checksum only catches accidents.
+
+This is what `first_run` stores. Names are JSON strings, and the last line has the SHA-256 of those
+before it. Keep it exactly, with its line endings and its last line break.
+
+```text
+renyi ledger 1
+name "census"
+budget 3
+delta 0.00001
+spent 0
+pending rate 0.005 noise 1.1 steps 3000 name "jan"
+sha256 a3981a87769961e7938ade404c7e7084f356eb261879bc5bc41c5324427c923a
+```
+
+A committed release has the same line, but for `entry`. If rounding leaves a full ledger's releases
+over its budget, there are also `approved` lines. They list the releases that were granted together,
+which may include cancelled ones, and spend nothing.
 
 ## What's proved
 The proofs are about calls that return. They take "the search's answer" as whatever the code works
@@ -80,15 +142,27 @@ out, so none of them says that an epsilon is a true guarantee.
 - The search's answer for one or more releases is infinite, or is what the code's conversion formula
   gives at one order. The formula is given every step once, under its own rate and noise multiplier.
 - Committing appends exactly the reserved release, and ends one reservation.
-- A refused reservation changes nothing. Cancelling ends one reservation and changes nothing else,
-  so reserving and then cancelling leaves the ledger as it was.
+- A refused reservation changes nothing. Cancelling ends one reservation and changes no entry or
+  total. Reserving and then cancelling leaves the ledger as it was.
 - `steps` is the exact sum of the entries' steps.
+- No two entries or pending releases have the same name. A name is refused exactly when it's empty
+  or in use, whatever the budget, and a commit records its reservation's name.
+- Only a job whose reservation is out can be parked. A resume succeeds exactly when its job is
+  parked, gives that job's release and unparks it. Neither changes anything else, and a failed
+  resume changes nothing.
+- No ledger takes a reservation from a ledger of another name, or for a job that it doesn't have out.
+- Restoring what a ledger saved is never refused. Every committed or pending release still counts,
+  `spent` is no lower, and exactly the named pending jobs are parked. If no unnamed release was
+  pending, the lists, names and totals are the same. These are about the record that the text holds.
+  Writing and reading the text itself is only tested.
+- Whatever the text, a restored ledger has the expected name and keeps all the rules above.
 
 ## What the compiler refuses
 Your program can't forget, reuse or make up a reservation, copy a ledger, write to its fields, or
 get a release that wasn't validated. test/misuse.sh tries each of those. A panic can still lose a
-reservation, which then holds its room for good. Nothing stops a program from starting a second
-ledger for the same data, or from swapping the reservations of equal releases between two ledgers.
+reservation, which then holds its room until a restore parks or commits it. Nothing stops a program
+from starting or restoring a second ledger for the same data. Nor does anything stop it from swapping
+the reservations of equal jobs between two ledgers that have the same name, or none.
 
 ## What's only tested
 The numbers themselves aren't proved: that the curve and the conversion formula are right, that the
@@ -102,8 +176,13 @@ search ends and finds the best order, and so that the epsilon is a true guarante
   mixes of two to four releases of up to about 300 steps each, and a few runs of up to 14,063 steps.
   Longer runs and extreme settings have only the comparisons above.
 - **The ledger** is compared with plain lists, and is shared by jobs that run at once. That
-  `commit` and `cancel` accept every reservation of the ledger's own is only tested.
+  `commit`, `cancel` and `park` accept every reservation of the ledger's own that they should is only
+  tested, and so is the order of `parked()`.
+- **The text** is written and read back for generated records, floats and odd names. It's refused,
+  with no panic, when it's cut anywhere, loses or repeats a line, or has a digit changed, and so are
+  impossible ledgers with the right checksum. test/restore.stet times restoring 1,000 releases.
 
 ## What's checked at run time
 Each of these would be a panic: an epsilon that's negative or a NaN, a budget, a delta or an order
-that's out of range, and a reservation whose release isn't pending in the ledger that it's given to.
+that's out of range, parking an unnamed reservation, and giving a reservation to a ledger that has
+another name, or doesn't have that job and release out.

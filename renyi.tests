@@ -70,3 +70,11 @@ test "the README's example gives the numbers that it shows" {
   expect books.spent.to_fixed(2) == "2.84" and books.plain_sum.to_fixed(2) == "5.57"
   expect books.needed_for(training) > books.budget
 }
+
+test "the README's job is committed after a restart" {
+  var before = Ledger(budget: 3.0, delta: 1e-5, name: "census")
+  before.park(before.reserve_as("jan", Release(rate: 0.005, noise: 1.1, steps: 3000)))
+  var after = Ledger.restore(before.save(), name: "census")
+  for job in after.parked() { after.commit(after.resume(job)) }
+  expect after.spent.to_fixed(2) == "1.39" and after.entry_names == ["jan"]
+}
