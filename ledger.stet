@@ -171,7 +171,7 @@ pub fn Ledger.reserve_as(edit self, name: Str, release: Release) -> Reservation
     not name.is_empty() and not (old @entry_names + old @pending_names).any(each => each == name)
 
   claim succeeds == (is_free and (old self).needed_for(release) <= @budget)
-  claim if not is_free { fails BadName }
+  claim (fails BadName) == not is_free
   claim if fails { identical(self, old self) }
   claim if succeeds {
     result.release == release and @pending == old @pending + [release]
@@ -209,6 +209,7 @@ fn Ledger.grant(edit self, release: Release, name: Name?) -> Reservation fails O
 
 // Records a release that has run. It can't be refused, since the privacy is already spent.
 pub fn Ledger.commit(edit self, take reservation: Reservation) {
+  claim (old self).could_have_given(old reservation)
   claim @entries == old @entries + [old reservation.release]
   claim is_permutation(@pending + [old reservation.release], old @pending)
   claim @entry_names == old @entry_names + [old reservation.name]
@@ -238,6 +239,7 @@ fn cost_of(entries: [Release], plain_sum: Epsilon, budget: Epsilon, delta: Delta
 
 // Gives back the room of a release that published nothing.
 pub fn Ledger.cancel(edit self, take reservation: Reservation) {
+  claim (old self).could_have_given(old reservation)
   claim @has_record_of(old self) and identical(@parked_names, old @parked_names)
   claim is_permutation(@pending + [old reservation.release], old @pending)
   claim if (old @pending).last() == old reservation.release
@@ -257,6 +259,7 @@ pub fn Ledger.cancel(edit self, take reservation: Reservation) {
 
 // Gives up a named reservation, and leaves its release pending until the job is resumed.
 pub fn Ledger.park(edit self, take reservation: Reservation) {
+  claim (old self).could_have_given(old reservation)
   claim identical(self, Ledger { ..old self, parked_names: @parked_names })
   claim old reservation.name is some(job) and (old self).is_out(job) and @is_parked(job)
   claim every other: Name {
@@ -477,6 +480,13 @@ pub spec fn Ledger.holds(self, name: Name?, release: Release) -> Bool {
   any at in 0..@pending.size {
     @pending_names.get(at) == some(name) and @pending[at] == release
   }
+}
+
+// Whether the reservation is from a ledger of this name, for a job that this one has out.
+pub spec fn Ledger.could_have_given(self, reservation: Reservation) -> Bool {
+  reservation.ledger_name == @name
+    and @holds(reservation.name, reservation.release)
+    and not (reservation.name is some(job) and @is_parked(job))
 }
 
 // Whether the two differ at most in what's pending.
