@@ -64,11 +64,12 @@ Passing anything else panics, so check a number from outside first, as in `renyi
 
 The guarantee is about adding or removing one record. It assumes that each step samples every record
 independently, that the noise's standard deviation is `noise` times the L2 sensitivity, and that
-releases' settings aren't chosen from earlier releases' outputs (see NOTES.md).
+releases' settings aren't chosen from earlier releases' outputs. The order is chosen afresh for each
+total, and the known guarantee for such settings needs one that's fixed in advance.
 
 Reserving and committing a release takes about 0.2 ms, plus about 0.1 ms for each different rate and
-noise multiplier in the ledger, and 0.05 ms for each thousand entries. Restoring takes
-about 0.25 ms for each release.
+noise multiplier in the ledger, and 0.05 ms for each thousand entries. Restoring takes about 0.25 ms
+for each release.
 
 ## Across restarts
 The package touches no files, so you store the text. **Store it after reserving and before the job
