@@ -160,6 +160,7 @@ pub fn Ledger.reserve(edit self, release: Release) -> Reservation fails OverBudg
   }
 
   claim @has_record_of(old self) and identical(@parked_names, old @parked_names)
+  claim if succeeds { @approved_before == old @approved }
 
   @grant(release, name: none)
 }
@@ -186,6 +187,7 @@ pub fn Ledger.reserve_as(edit self, name: Str, release: Release) -> Reservation
   }
 
   claim @has_record_of(old self) and identical(@parked_names, old @parked_names)
+  claim if succeeds { @approved_before == old @approved }
 
   job = names.given(name) else fail BadName.empty
   if @pending_names.has(job) { fail BadName.already_pending }
@@ -246,6 +248,7 @@ pub fn Ledger.cancel(edit self, take reservation: Reservation) {
       and (old @pending_names).last() == some(old reservation.name) {
     @pending + [old reservation.release] == old @pending
       and @pending_names + [old reservation.name] == old @pending_names
+      and @approved == (old @approved_before else old @approved)
   }
 
   claim is_permutation(@pending_names + [old reservation.name], old @pending_names)
