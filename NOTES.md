@@ -1,14 +1,11 @@
 # Notes
 
 ## Open questions
-- **Must restoring match one `commit` after another, to the last digit?** The ticket has it commit
-  each unnamed pending release, and also take linear time, but a search after each is quadratic. So
-  it searches once, after them all. `spent` is never below the saved one, but can be a last digit
-  below what separate commits give, where one of the releases costs less than rounding.
-- **May a saved text name a cancelled release?** By rounding, a full ledger's releases can be over
-  the budget once one that they were granted with is cancelled, or if they're committed in another
-  order. Only then, the text also lists the releases that were granted together, and restoring checks
-  those. The alternative is a tolerance, which would let in a text that's really over the budget.
+- **What if a job ran more steps than it reserved, and the budget has no room for them?** The ticket
+  only refuses a count below 1. But recording this one would break rule 2, and capping `spent` would
+  break rule 1. So it's refused too, with the epsilon that it needs, and the job is left to finish.
+  The other pending jobs count, since they were promised their room. If the extra steps' results
+  were already published, the ledger has no way to show that the budget was broken.
 
 ## Rules that must always hold
 1. The epsilon that I'm told is a true bound on what my releases spent, and the tightest that any
@@ -31,6 +28,9 @@
 11. A refused name or a failed resume changes nothing.
 12. Text that saving wrote is never refused, however full the budget. Text that's damaged, another
     ledger's or impossible is refused with a reason, and never with a panic.
+13. A job that I commit with a count has exactly one entry, with exactly that count, and no other job
+    is changed.
+14. A refused count changes nothing, and I still can't forget to finish that job.
 
 ## Other rules
 - "Tightest" means by the conversion of Canonne, Kamath and Steinke, but never below the divergence,
@@ -43,6 +43,9 @@
 - Where order / noise is in the millions, `divergence` may return an upper bound and not the exact
   value, and it can be many times too high.
 - Reservations can be finished in any order, and entries are listed in the order of their commits.
+- A count from 1 up to the planned steps is never refused, however full the budget. A higher one is
+  taken exactly when the budget has room for it beside the entries and the other pending jobs.
+- A reservation from the wrong ledger panics whatever the count, even one that would be refused.
 - A name is any non-empty text, and is compared byte for byte. An empty name for a ledger, when it's
   made or restored, means none.
 - A job's name that's empty, pending or committed is refused before the budget is looked at.
@@ -53,6 +56,11 @@
   reserved.
 - Restoring parks every named pending job, and commits the unnamed ones in the order reserved. It
   takes time in proportion to the text's length.
+- Restoring commits those with one search, so `spent` can be a last digit below what separate commits
+  give, though never below the saved one.
+- Where rounding leaves a full ledger's releases over its budget, the text also lists the releases
+  that were granted together, even one that was cancelled or cut short. Restoring has no tolerance:
+  those have to fit, and to have at least the jobs' steps at each rate and noise multiplier.
 - Saved text has to come back exactly, with its last line break and its line endings.
 - Restoring accepts a `spent` above the entries' epsilon, up to the lower of the plain sum and the
   budget, since rounding can leave it higher.
