@@ -3,7 +3,7 @@
 import extra/dual { Elementary }
 import ./curve
 import ./newton
-import ./release { Release }
+import ./release { Release, steps_in_releases }
 
 pub type Epsilon = F64 where it >= 0.0
 pub type Delta = F64 where 0.0 < it < 1.0
@@ -37,14 +37,6 @@ fn mechanisms_of(releases: [Release]) -> List<Mechanism> {
 
 spec fn steps_in_mechanisms(mechanisms: [Mechanism], kind: Release) -> Int {
   mechanisms.sum(each => if each.rate == kind.rate and each.noise == kind.noise {
-    each.steps
-  } else {
-    0
-  })
-}
-
-spec fn steps_in_releases(releases: [Release], kind: Release) -> Int {
-  releases.sum(each => if each.rate == kind.rate and each.noise == kind.noise {
     each.steps
   } else {
     0

@@ -4,7 +4,7 @@ import json
 import ./accountant { Delta, Epsilon }
 import ./names { Name, uses_of }
 import ./record { BadRecord, Job, Record, names_of, releases_of }
-import ./release { Release, copies, is_part_of }
+import ./release { Release, is_part_of, steps_in_releases }
 
 // The entries together are (spent, delta)-private. A ledger can't be copied, since each copy could
 // spend the whole budget.
@@ -36,20 +36,21 @@ pub unique type Ledger {
   // the saved text. It's none once anything has been committed or cancelled.
   approved_before: List<Release>? = none,
 }
-  // Whatever has run or may yet run is part of one list of releases that fits in the budget. This
+  // Every step that has run or may yet run is in one list of releases that fits in the budget. This
   // doesn't rely on `spent`, which `commit` caps.
   claim accountant.tightest(@approved, @delta) <= @budget
     or accountant.sum_of_epsilons(@approved, @delta) <= @budget
-  claim every release: Release {
-    copies(@entries, release) + copies(@pending, release) <= copies(@approved, release)
+  claim every kind: Release {
+    steps_in_releases(@entries, kind) + steps_in_releases(@pending, kind)
+      <= steps_in_releases(@approved, kind)
   }
   claim if @approved_before is some(before) {
     not @pending.is_empty()
       and (accountant.tightest(before, @delta) <= @budget
         or accountant.sum_of_epsilons(before, @delta) <= @budget)
-      and every release: Release {
-        copies(@entries, release) + copies(@pending[..@pending.size - 1], release)
-          <= copies(before, release)
+      and every kind: Release {
+        steps_in_releases(@entries, kind) + steps_in_releases(@pending[..@pending.size - 1], kind)
+          <= steps_in_releases(before, kind)
       }
   }
   claim @spent <= @budget
@@ -348,7 +349,7 @@ internal fn Ledger.to_record(self) -> Record {
   (entries, pending) = (jobs_of(@entry_names, @entries), jobs_of(@pending_names, @pending))
   held = @entries + @pending
   prove identical(entries.map(job => job.release) + pending.map(job => job.release), held)
-  prove held.is_empty() or copies(@approved, held[0]) > 0
+  prove held.is_empty() or steps_in_releases(@approved, held[0]) > 0
   proof record.count_names(entries, pending)
   Record {
     name: @name,
@@ -450,7 +451,9 @@ internal spec fn is_possible(saved: Record) -> Bool {
   (every name: Name {
     (saved.entries + saved.pending).count(job => job.name == name) <= 1
   })
-    and (every release: Release { copies(held, release) <= copies(approved, release) })
+    and (every kind: Release {
+      steps_in_releases(held, kind) <= steps_in_releases(approved, kind)
+    })
     and (accountant.tightest(approved, saved.delta) <= saved.budget
       or accountant.sum_of_epsilons(approved, saved.delta) <= saved.budget)
     and min(accountant.tightest(entries, saved.delta), most) <= saved.spent <= most

@@ -32,7 +32,7 @@ pub data Record {
   entries: List<Job>,
   pending: List<Job>,
   // Usually empty. If rounding puts the jobs' releases over the budget by themselves, this has the
-  // releases that were granted together, which include them and do fit.
+  // releases that were granted together, which have all their steps and do fit.
   approved: List<Release> = [],
 }
 

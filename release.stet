@@ -36,27 +36,41 @@ pub spec fn copies(releases: [Release], release: Release) -> Int {
   releases.count(each => each == release)
 }
 
-// Whether `whole` has each release at least as often as `part` does.
+// Returns the steps that the releases take at `kind`'s rate and noise multiplier.
+pub spec fn steps_in_releases(releases: [Release], kind: Release) -> Int {
+  releases.sum(each => if each.rate == kind.rate and each.noise == kind.noise {
+    each.steps
+  } else {
+    0
+  })
+}
+
+// Whether `whole` has at least as many steps as `part`, at each rate and noise multiplier. The
+// curve doesn't depend on how those steps are divided among releases.
 pub fn is_part_of(part: [Release], whole: [Release]) -> Bool {
-  claim result == every release: Release { copies(part, release) <= copies(whole, release) }
+  claim result == every kind: Release {
+    steps_in_releases(part, kind) <= steps_in_releases(whole, kind)
+  }
 
   (needed, available) = (tally(part), tally(whole))
   part.all(release => (needed.get(release.key()) else 0) <= (available.get(release.key()) else 0))
 }
 
-fn tally(releases: [Release]) -> Map<(u64, u64, Int), Int> {
-  claim every each: Release { (result.get(each.key()) else 0) == copies(releases, each) }
-
-  var counts = Map<(u64, u64, Int), Int>()
-  for at, release in releases {
-    invariant every each: Release {
-      (counts.get(each.key()) else 0) == copies(releases[..at], each)
-    }
-
-    counts.increment(release.key())
+fn tally(releases: [Release]) -> Map<(u64, u64), i128> {
+  claim every kind: Release {
+    (result.get(kind.key()) else 0) == steps_in_releases(releases, kind)
   }
 
-  counts
+  var steps = Map<(u64, u64), i128>()
+  for at, release in releases {
+    invariant every kind: Release {
+      (steps.get(kind.key()) else 0) == steps_in_releases(releases[..at], kind)
+    }
+
+    steps.get_or_insert(release.key(), 0) += release.steps
+  }
+
+  steps
 }
 
-fn Release.key(self) -> (u64, u64, Int) { (@rate.bits(), @noise.bits(), @steps) }
+fn Release.key(self) -> (u64, u64) { (@rate.bits(), @noise.bits()) }

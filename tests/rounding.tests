@@ -72,6 +72,7 @@ test "a text can't excuse its releases with others that are over the budget, or 
     ("{second}\n", ""),
     (second, "{second}\n{second}"),
     (entry, "{entry}\n{entry}"),
+    (entry, entry.replace("steps 7", "steps 8")),
   )
 
   expect Ledger.restore(forged(text, from, to)) fails :over_budget
