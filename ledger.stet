@@ -73,8 +73,8 @@ pub unique type Ledger {
     @spent >= old @spent and @name == old @name and @budget == old @budget and @delta == old @delta
   }
 
-// Holds a release's share of the budget. Every path has to pass it to `commit`, `cancel` or `park`,
-// on the ledger that it came from.
+// Holds a release's share of the budget. Every path has to pass it to `commit`, `commit_steps`,
+// `cancel` or `park`, on the ledger that it came from.
 pub unique type Reservation {
   pub readonly release: Release,
   // The job's name.
@@ -103,6 +103,20 @@ pub BadName is Shown {
   }
 }
 
+pub type BadCount = below_one | over_budget(OverBudget)
+
+pub BadCount is Shown {
+  fn text(self) -> Text {
+    match self {
+      :below_one => "a count must be at least 1, so cancel a job that ran no steps"
+      :over_budget(refusal) => "the job ran more steps than it reserved, and {refusal}"
+    }
+  }
+}
+
+// A refusal gives the reservation back, which a failure couldn't do, so this has to be matched.
+pub unique type CountOutcome = committed | refused(Reservation, BadCount)
+
 pub data NotParked { name: Text }
 
 pub NotParked is Shown {
@@ -125,23 +139,29 @@ pub fn Ledger.needed_for(self, release: Release) -> Epsilon {
   claim @spent <= result <= sum
   claim result == max(@spent, min(accountant.tightest(together, @delta), sum))
 
-  @needed_with(release, alone: accountant.tightest([release], @delta))
+  alone: Epsilon = accountant.tightest([release], @delta)
+  @needed_with(@pending + [release], @pending_epsilons + [alone])
 }
 
-// `alone` is the release's own epsilon. This takes the plain sum from what the ledger has kept,
-// where `accountant.epsilon` would search again for every release.
-fn Ledger.needed_with(self, release: Release, alone: Epsilon) -> Epsilon {
+// Returns the epsilon of the entries and these releases, given each one's own. This takes the plain
+// sum from what the ledger has kept, where `accountant.epsilon` would search again for every
+// release.
+fn Ledger.needed_with(self, releases: [Release], epsilons: [Epsilon]) -> Epsilon {
+  proved require epsilons.size == releases.size
+  proved require every i in 0..releases.size {
+    identical(epsilons[i], accountant.tightest([releases[i]], @delta))
+  }
+
   var plain_sum = @plain_sum
-  for at, each in @pending_epsilons {
-    invariant identical(plain_sum, accountant.sum_of_epsilons(@entries + @pending[..at], @delta))
+  for at, each in epsilons {
+    invariant identical(plain_sum, accountant.sum_of_epsilons(@entries + releases[..at], @delta))
     invariant plain_sum >= @plain_sum
 
     plain_sum += each
   }
 
-  proof accountant.sum_with_one_more(@entries + @pending, release, @delta)
-  searched: Epsilon = accountant.tightest(@entries + @pending + [release], @delta)
-  max(@spent, min(searched, plain_sum + alone))  // As in `commit`, this only corrects rounding.
+  searched: Epsilon = accountant.tightest(@entries + releases, @delta)
+  max(@spent, min(searched, plain_sum))  // As in `commit`, this only corrects rounding.
 }
 
 // Sets aside room for a release. Call this before the release runs.
@@ -200,7 +220,7 @@ fn Ledger.grant(edit self, release: Release, name: Name?) -> Reservation fails O
   proved require name is none or not (@entry_names.has(name) or @pending_names.has(name))
 
   alone: Epsilon = accountant.tightest([release], @delta)
-  needed = @needed_with(release, alone)
+  needed = @needed_with(@pending + [release], @pending_epsilons + [alone])
   prove needed == @needed_for(release)
   if needed > @budget { fail OverBudget { needed, budget: @budget } }
   @approved_before = replace(edit @approved, @entries + @pending + [release])
@@ -223,6 +243,39 @@ pub fn Ledger.commit(edit self, take reservation: Reservation) {
   at = @position_of(reservation)
   Reservation { release, name, .. } = take reservation
   alone = @remove_pending(at)
+  @add_entry(release, name, alone)
+}
+
+// Like `commit`, for a job that ran this many steps. Up to the planned number always fit. A job
+// that stopped because of its data or its results has to be committed as planned instead.
+pub fn Ledger.commit_steps(edit self, take reservation: Reservation, steps: Int) -> CountOutcome {
+  at = @position_of(reservation)
+  planned = @pending[at]
+  ran = Release(planned.rate, planned.noise, steps) catch _ {
+    return :refused(reservation, :below_one)
+  }
+
+  alone: Epsilon = accountant.tightest([ran], @delta)
+  if steps > planned.steps {
+    // The other pending jobs keep their room, since their commits can't be refused.
+    uncommitted = @pending[..at] + @pending[at + 1..] + [ran]
+    epsilons = @pending_epsilons[..at] + @pending_epsilons[at + 1..] + [alone]
+    needed = @needed_with(uncommitted, epsilons)
+    if needed > @budget {
+      return :refused(reservation, :over_budget(OverBudget { needed, budget: @budget }))
+    }
+
+    @approved = @entries + uncommitted
+  }
+
+  Reservation { name, .. } = take reservation
+  _ = @remove_pending(at)
+  @add_entry(ran, name, alone)
+  :committed
+}
+
+// `alone` is the release's own epsilon.
+fn Ledger.add_entry(edit self, release: Release, name: Name?, alone: Epsilon) {
   @entries.push(release)
   @entry_names.push(name)
   @steps += release.steps

@@ -20,6 +20,8 @@ pub type Ledger = ledger.Ledger
 pub type Reservation = ledger.Reservation
 pub type OverBudget = ledger.OverBudget
 pub type BadName = ledger.BadName
+pub type CountOutcome = ledger.CountOutcome
+pub type BadCount = ledger.BadCount
 pub type NotParked = ledger.NotParked
 pub type BadRecord = record.BadRecord
 pub type Name = names.Name

@@ -55,7 +55,19 @@ refused not-finished '_ = ledger.reserve_as("jan", release)'
 refused not-finished '_ = ledger.resume("jan")'
 refused not-yours 'renyi.Reservation { .. } = ledger.reserve(release)'
 
-# Nor can it be used twice, made up, or changed to another release.
+# A refused count gives the job back, and it still has to be finished.
+count='ledger.commit_steps(take reservation, 50)'
+accepted "$reserve" "match $count { :committed => {}; :refused(job, _) => ledger.commit(take job) }"
+refused unused-value "$reserve" "$count"
+refused not-finished "$reserve" "_ = $count"
+refused not-finished "$reserve" "match $count { :committed => {}; :refused(_job, _) => {} }"
+refused not-finished "$reserve" "match $count { :committed => {}; :refused(_, _) => {} }"
+refused not-finished "$reserve" "match $count { :committed => {}; else => {} }"
+refused not-finished "$reserve" "if $count is :committed { return }"
+refused use-after-move "$reserve" \
+  "match $count { :committed => $commit; :refused(job, _) => ledger.cancel(take job) }"
+
+# A reservation can't be used twice, made up, or changed to another release.
 refused use-after-move "$reserve" 'ledger.commit(reservation)' "$commit"
 refused use-after-move "$reserve" 'ledger.cancel(reservation)' "$commit"
 refused use-after-move "$reserve" 'ledger.park(reservation)' "$commit"

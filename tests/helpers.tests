@@ -1,7 +1,7 @@
 // What the tests of names, parking and restarts share.
 
 import codec
-import renyi { Ledger, Release, Reservation }
+import renyi { BadCount, Ledger, Release, Reservation }
 import runtime
 import sha256
 import sim
@@ -27,6 +27,30 @@ pub fn reserved(edit ledger: Ledger, name: Str?, release: Release = training()) 
 
 pub fn record_as(edit ledger: Ledger, name: Str, release: Release) {
   ledger.commit(ledger.reserve_as(name, release))
+}
+
+// Commits a job with a count that has to be taken.
+pub fn commit_counted(edit ledger: Ledger, take reservation: Reservation, steps: Int) {
+  match ledger.commit_steps(take reservation, steps) {
+    :committed => {}
+    :refused(_job, reason) => panic("{reason}")
+  }
+}
+
+// Gives a count that has to be refused and change nothing, and returns the job and the reason.
+pub fn refuse_count(
+  edit ledger: Ledger,
+  take reservation: Reservation,
+  steps: Int,
+) -> (Reservation, BadCount) {
+  before = (ledger.save(), ledger.parked(), reservation.name, reservation.release)
+  match ledger.commit_steps(take reservation, steps) {
+    :committed => panic("it was committed")
+    :refused(job, reason) => {
+      expect (ledger.save(), ledger.parked(), job.name, job.release) == before
+      (job, reason)
+    }
+  }
 }
 
 pub fn resume_and_park(edit ledger: Ledger, name: Str) { ledger.park(ledger.resume(name)) }
