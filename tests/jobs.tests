@@ -3,7 +3,16 @@
 import renyi { Ledger, Release }
 import tasks
 
-shared port Shared = Ledger { reserve, commit, cancel, needed_for, reserve_as, park, resume }
+shared port Shared = Ledger {
+  reserve,
+  commit,
+  commit_steps,
+  cancel,
+  needed_for,
+  reserve_as,
+  park,
+  resume,
+}
 
 // Returns whether the job published its release.
 fn run_job(release: Release, works: Bool) -> Bool {
@@ -50,4 +59,27 @@ test "of the workers that ask for a job at once, only one gets its reservation"
   })
 
   expect Shared.needed_for(release) == renyi.epsilon([release, release], 1e-5)
+}
+
+// Returns whether the job's count was taken. If not, it publishes only the steps that it planned.
+fn run_over(release: Release, steps: Int) -> Bool {
+  reservation = Shared.reserve(release) catch _ { panic("the plans all fit") }
+  _ = tasks.sleep(1h)
+  match Shared.commit_steps(take reservation, steps) {
+    :committed => true
+    :refused(job, _) => {
+      Shared.commit(take job)
+      false
+    }
+  }
+}
+
+test "of the jobs that run over at once, only one gets the last of the room"
+    with Shared = Ledger(2.0, 1e-5) {
+  release = Release(0.01, 4.0, 10_000)  // Three of these leave room for about 3,400 more steps.
+  simulate(only: [], () => {
+    expect tasks.map_index(3, _ => run_over(release, 12_000)).count(taken => taken) == 1
+  })
+
+  expect Shared.needed_for(release) == renyi.epsilon([Release(0.01, 4.0, 42_000)], 1e-5)
 }

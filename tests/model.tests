@@ -1,7 +1,7 @@
 // Runs generated calls on a ledger and on two plain lists, and compares them after each one.
 
-import renyi { Ledger, Name, Release, Reservation }
-import ./helpers { Ending, finish }
+import renyi { BadCount, Ledger, Name, OverBudget, Release, Reservation }
+import ./helpers { Ending, commit_counted, finish, refuse_count }
 
 // With so few kinds, equal releases are often pending at once.
 table Kind       | rate: F64 | noise: F64 | steps: Int {
@@ -67,7 +67,18 @@ table Label | name: Str? {
   mar       | "mar"
 }
 
-type Step = reserve(Label, Kind) | finish(u8, Ending) | resume(Label) | restart
+// A job's count is its planned steps times `factor`, plus `extra`.
+table Run    | factor: Int | extra: Int {
+  nothing    | 0           | 0
+  one_step   | 0           | 1
+  nearly_all | 1           | -1
+  as_planned | 1           | 0
+  one_more   | 1           | 1
+  triple     | 3           | 0
+  far_over   | 100         | 0
+}
+
+type Step = reserve(Label, Kind) | finish(u8, Ending) | count(u8, Run) | resume(Label) | restart
 type Steps = List<Step> where it.size <= 24
 
 data Job { name: Name?, release: Release, is_parked: Bool = false }
@@ -89,6 +100,19 @@ fn Model.finish(edit self, name: Name?, release: Release, ending: Ending) {
     :cancel => _ = @pending.remove(at)
     :park => @pending[at].is_parked = true
   }
+}
+
+// Returns why it was refused, if it was.
+fn Model.commit_steps(edit self, name: Name?, planned: Release, steps: Int) -> BadCount? {
+  if steps < 1 { return BadCount.below_one }
+  ran = Release(planned.rate, planned.noise, steps) catch _ { panic("it's valid") }
+  var after = copy self
+  after.finish(name, planned, :cancel)
+  needed = renyi.epsilon((after.entries + after.pending).map(job => job.release) + [ran], delta)
+  if needed > budget { return BadCount.over_budget(OverBudget { needed, budget }) }
+  after.entries.push(Job { name, release: ran })
+  self = after
+  none
 }
 
 // Returns the job's release, if it was parked.
@@ -139,6 +163,16 @@ test "the ledger agrees with plain lists of jobs, across parking and restarts" (
         ending = if reservation.name is none and chosen == :park { Ending.commit } else { chosen }
         model.finish(reservation.name, reservation.release, ending)
         finish(edit ledger, take reservation, ending)
+      }
+      :count(number, run) => if pick(edit open, number) is some(reservation) {
+        ran = reservation.release.steps * run.factor + run.extra
+        if model.commit_steps(reservation.name, reservation.release, ran) is some(expected) {
+          (job, reason) = refuse_count(edit ledger, take reservation, ran)
+          open.push(job)
+          expect reason == expected
+        } else {
+          commit_counted(edit ledger, take reservation, ran)
+        }
       }
       :resume(label) => {
         name = label.name else "unknown"

@@ -3,7 +3,7 @@
 import random
 import renyi { Ledger, Release }
 import ../samples { spread }
-import ./helpers { expect_same, finish, forged, record_as, reserved, restarted }
+import ./helpers { commit_counted, expect_same, finish, forged, record_as, reserved, restarted }
 
 const delta = 1.3179527865725364e-06
 
@@ -108,6 +108,67 @@ test "a budget that's exact to its last digit is restored, however its jobs end"
   rng.shuffle(edit jobs)
   for job in jobs {
     finish(edit ledger, ledger.resume(job), if rng.below(3) == 0 { :cancel } else { :commit })
+    restored = restarted(ledger)
+    expect_same(restored, ledger)
+    if rng.below(2) == 0 { ledger = restored }
+  }
+}
+
+// Beside `large`, two to five steps of this cost `together`, and one step costs a float more.
+fn faint(steps: Int) -> Release {
+  Release(1e-7, 11.0, steps) catch _ { panic("it's valid") }
+}
+
+test "a job that's cut short is taken and restored, though rounding makes it cost more" {
+  var ledger = Ledger(together, delta)
+  held = reserved(edit ledger, "faint", faint(2))
+  ledger.commit(reserved(edit ledger, none, large()))
+  commit_counted(edit ledger, take held, 1)
+  expect renyi.epsilon(ledger.entries, delta) > ledger.budget and ledger.spent == ledger.budget
+  expect_same(restarted(ledger), ledger)
+  expect_same(restarted(restarted(ledger)), ledger)
+}
+
+test "the planned count is taken like a commit, though a cancel left no room for it by rounding" {
+  var counted = Ledger(together, delta)
+  held = reserved(edit counted, none, tiny())
+  job = reserved(edit counted, none, large())
+  counted.cancel(take held)
+  commit_counted(edit counted, take job, large().steps)
+  expect_same(counted, full_ledger())
+}
+
+test "a job that ran over is restored, though it only fitted beside a cancelled release" {
+  var ledger = Ledger(together, delta)
+  planned = Release(large().rate, large().noise, large().steps - 1)
+  held = reserved(edit ledger, none, tiny())
+  commit_counted(edit ledger, reserved(edit ledger, none, planned), large().steps)
+  ledger.cancel(take held)
+  expect ledger.entries == [large()] and renyi.epsilon(ledger.entries, delta) > ledger.budget
+  expect_same(restarted(ledger), ledger)
+}
+
+test "a budget that's exact to its last digit is restored, whatever counts its jobs give" (
+  seed: u32,
+) {
+  set_time_limit(120s)
+  var rng = random.new(seed), plan: List<Release> = [faint(2), faint(1 + rng.below(3)), large()]
+  var ledger = Ledger(together, delta)
+  for at, release in plan { ledger.park(ledger.reserve_as("job {at}", release)) }
+  var jobs = ledger.parked()
+  rng.shuffle(edit jobs)
+  for name in jobs {
+    job = ledger.resume(name)
+    planned = job.release.steps
+    count = max(planned - 2, 1) + rng.below(4)
+    match ledger.commit_steps(take job, count) {
+      :committed => expect ledger.entries.last()?.steps == count
+      :refused(again, _) => {
+        ledger.cancel(take again)
+        expect count > planned
+      }
+    }
+
     restored = restarted(ledger)
     expect_same(restored, ledger)
     if rng.below(2) == 0 { ledger = restored }
