@@ -232,7 +232,10 @@ fn Ledger.grant(edit self, release: Release, name: Name?) -> Reservation fails O
 
 // Records a release that has run. It can't be refused, since the privacy is already spent.
 pub fn Ledger.commit(edit self, take reservation: Reservation) {
+  spec place = (old self).place_of(old reservation)
+
   claim (old self).could_have_given(old reservation)
+  claim @has_pending_of(old self, without: place) and @approved == old @approved
   claim @entries == old @entries + [old reservation.release]
   claim is_permutation(@pending + [old reservation.release], old @pending)
   claim @entry_names == old @entry_names + [old reservation.name]
@@ -249,6 +252,41 @@ pub fn Ledger.commit(edit self, take reservation: Reservation) {
 // Like `commit`, for a job that ran this many steps. Up to the planned number always fit. A job
 // that stopped because of its data or its results has to be committed as planned instead.
 pub fn Ledger.commit_steps(edit self, take reservation: Reservation, steps: Int) -> CountOutcome {
+  spec reserved = old reservation.release
+  spec place = (old self).place_of(old reservation)
+  spec others = (old @pending)[..place] + (old @pending)[place + 1..]
+
+  claim (old self).could_have_given(old reservation)
+  claim (result is :refused(_, :below_one)) == (steps < 1)
+  claim if 1 <= steps <= reserved.steps { result is :committed }
+  claim every counted: Release {
+    if counted.is_like(reserved) and counted.steps == steps and steps > reserved.steps {
+      cost = (old self).cost_with(others + [counted])
+      (result is :committed) == (cost <= @budget)
+        and (result is :committed
+          or result is :refused(_, :over_budget(refusal))
+            and refusal.needed == cost
+            and refusal.budget == @budget)
+    }
+  }
+
+  claim if result is :refused(job, _) {
+    identical(self, old self) and identical(job, old reservation)
+  }
+
+  claim if result is :committed {
+    @entries.last() is some(entry)
+      and entry.is_like(reserved)
+      and entry.steps == steps
+      and identical(@entries, old @entries + [entry])
+      and @entry_names == old @entry_names + [old reservation.name]
+  }
+
+  claim if result is :committed { @has_pending_of(old self, without: place) }
+  claim if steps <= reserved.steps { @approved == old @approved }
+  claim identical(@parked_names, old @parked_names)
+  claim @spent <= max(old @spent, accountant.tightest(@entries, @delta))
+
   at = @position_of(reservation)
   planned = @pending[at]
   ran = Release(planned.rate, planned.noise, steps) catch _ {
@@ -276,6 +314,13 @@ pub fn Ledger.commit_steps(edit self, take reservation: Reservation, steps: Int)
 
 // `alone` is the release's own epsilon.
 fn Ledger.add_entry(edit self, release: Release, name: Name?, alone: Epsilon) {
+  proved require identical(alone, accountant.tightest([release], @delta))
+  proved require name is none or not (@entry_names.has(name) or @pending_names.has(name))
+  proved require @approved_before is none
+  proved require every kind: Release {
+    steps_in_releases(@entries + @pending + [release], kind) <= steps_in_releases(@approved, kind)
+  }
+
   @entries.push(release)
   @entry_names.push(name)
   @steps += release.steps
@@ -354,6 +399,7 @@ pub fn Ledger.resume(edit self, name: Str) -> Reservation fails NotParked {
 // Returns where the reservation's job is among the pending ones. Equal releases with no name are
 // interchangeable, and taking the last lets `cancel` undo `reserve` exactly.
 fn Ledger.position_of(self, reservation: Reservation) -> Int {
+  claim result == @place_of(reservation)
   claim 0 <= result < @pending.size and reservation.ledger_name == @name
   claim @pending[result] == reservation.release and @pending_names[result] == reservation.name
   claim if reservation.name is some(job) { @is_out(job) }
@@ -527,6 +573,15 @@ internal spec fn Ledger.is_restored_from(self, saved: Record) -> Bool {
     and (committed.size > saved.entries.size or @spent == saved.spent)
 }
 
+// Returns the epsilon of the entries and these releases, or `spent` if that's higher.
+pub spec fn Ledger.cost_with(self, releases: [Release]) -> F64 {
+  together = @entries + releases
+  max(
+    @spent,
+    min(accountant.tightest(together, @delta), accountant.sum_of_epsilons(together, @delta)),
+  )
+}
+
 pub spec fn Ledger.is_parked(self, job: Str) -> Bool { @parked_names.has(job) }
 
 // Whether a caller has the job's reservation.
@@ -541,11 +596,26 @@ pub spec fn Ledger.holds(self, name: Name?, release: Release) -> Bool {
   }
 }
 
+// Returns the last position where the reservation's job is pending, or -1.
+pub spec fn Ledger.place_of(self, reservation: Reservation) -> Int {
+  range_list(0, @pending.size).find_last_where(
+    at => @pending.get(at) == reservation.release
+      and @pending_names.get(at) == some(reservation.name)
+  ) else -1
+}
+
 // Whether the reservation is from a ledger of this name, for a job that this one has out.
 pub spec fn Ledger.could_have_given(self, reservation: Reservation) -> Bool {
   reservation.ledger_name == @name
     and @holds(reservation.name, reservation.release)
     and not (reservation.name is some(job) and @is_parked(job))
+}
+
+// Whether the pending jobs are the other's, in the same order, but for the one at that position.
+pub spec fn Ledger.has_pending_of(self, other: Ledger, without: Int) -> Bool {
+  0 <= without < other.pending.size
+    and identical(@pending, other.pending[..without] + other.pending[without + 1..])
+    and @pending_names == other.pending_names[..without] + other.pending_names[without + 1..]
 }
 
 // Whether the two differ at most in what's pending.

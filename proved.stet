@@ -1,6 +1,6 @@
 // Laws about several calls. This file is only here for its proofs, and users can't import it.
 
-import ./ledger { Ledger }
+import ./ledger { Ledger, Reservation }
 import ./names { Name }
 import ./record
 import ./release { Release, copies }
@@ -28,6 +28,30 @@ pub fn reserve_then_commit(edit ledger: Ledger, release: Release) {
   }
 
   ledger.commit(ledger.reserve(release))
+}
+
+// Giving the planned count is the same as committing. A ledger can't be copied, so this takes
+// twins.
+pub fn planned_count(
+  edit counted: Ledger,
+  take job: Reservation,
+  edit plain: Ledger,
+  take same_job: Reservation,
+) {
+  proved require identical(counted, plain) and identical(job, same_job)
+
+  claim counted.looks_like(plain)
+
+  plain.commit(take same_job)
+  steps = job.release.steps
+  match counted.commit_steps(take job, steps) {
+    :committed => {}
+    :refused(again, _) => counted.cancel(take again)
+  }
+
+  prove identical(counted.entries, plain.entries)
+  prove identical(counted.plain_sum, plain.plain_sum) and counted.steps == plain.steps
+  prove counted.spent == plain.spent
 }
 
 // This is `save` and then `restore`, without the text between them.

@@ -17,7 +17,7 @@ import json
 import sha256
 import ./accountant { Delta, Epsilon }
 import ./names { Name, uses_of }
-import ./release { InvalidRelease, Release, copies }
+import ./release { InvalidRelease, Release, copies, steps_in_releases }
 
 const heading = "renyi ledger "
 const version = 1
@@ -94,6 +94,12 @@ pub proof fn split_by_name(entries: [Job], pending: [Job]) {
     copies(entries.map(job => job.release) + unnamed.map(job => job.release), release)
         + copies(named.map(job => job.release), release)
       == copies((entries + pending).map(job => job.release), release)
+  }
+
+  claim every kind: Release {
+    steps_in_releases(entries.map(job => job.release) + unnamed.map(job => job.release), kind)
+        + steps_in_releases(named.map(job => job.release), kind)
+      == steps_in_releases((entries + pending).map(job => job.release), kind)
   }
 
   claim every name: Name {

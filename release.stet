@@ -36,13 +36,14 @@ pub spec fn copies(releases: [Release], release: Release) -> Int {
   releases.count(each => each == release)
 }
 
+// Whether the two differ at most in their steps.
+pub spec fn Release.is_like(self, other: Release) -> Bool {
+  @rate == other.rate and @noise == other.noise
+}
+
 // Returns the steps that the releases take at `kind`'s rate and noise multiplier.
 pub spec fn steps_in_releases(releases: [Release], kind: Release) -> Int {
-  releases.sum(each => if each.rate == kind.rate and each.noise == kind.noise {
-    each.steps
-  } else {
-    0
-  })
+  releases.sum(each => if each.is_like(kind) { each.steps } else { 0 })
 }
 
 // Whether `whole` has at least as many steps as `part`, at each rate and noise multiplier. The
