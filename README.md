@@ -37,6 +37,7 @@ demo/main.stet also handles a crashed job and a refusal. Run it with `stet run d
 | `ledger.reserve(release)` | Returns a `Reservation`, or fails with `OverBudget`. Pending reservations count against the budget. |
 | `ledger.reserve_as(name, release)` | The same, for a named job. It first fails with `BadName` if the name is empty, pending or committed. |
 | `ledger.commit(take reservation)` | Records the release. It's never refused. |
+| `ledger.commit_steps(take reservation, steps)` | Records the release with the steps that it really ran. It returns `:committed`, or `:refused(reservation, reason)` with the job still to finish. |
 | `ledger.cancel(take reservation)` | Gives the room back, and frees the job's name. |
 | `ledger.park(take reservation)` | Leaves a named job pending, with no reservation out. |
 | `ledger.parked()` | Returns the parked jobs' names, in the order reserved. |
@@ -122,7 +123,47 @@ sha256 a3981a87769961e7938ade404c7e7084f356eb261879bc5bc41c5324427c923a
 
 A committed release has the same line, but for `entry`. If rounding leaves a full ledger's releases
 over its budget, there are also `approved` lines. They list the releases that were granted together,
-which may include cancelled ones, and spend nothing.
+which may include ones that were cancelled or cut short, and spend nothing.
+
+## The steps that a job really ran
+`commit_steps` records a job with your count in place of its planned steps. That finishes the job, so
+any room that it didn't use is free at once. Count every step that may have run, and not just those up
+to the last checkpoint.
+
+**A job that stopped because of its data or its results, such as its loss, has to be committed as
+planned,** with `commit`. Where it stopped says something about the data, so the epsilon of the
+shorter run wouldn't be a true guarantee, and the ledger can't tell. Give a count only if it had
+nothing to do with the data, as when a machine is taken away or the last epoch is rounded up.
+
+Here the job that `first_run` launched died partway, and this runs in place of `after_restart`.
+
+```stet
+fn steps_run_by(_job: Str) -> Int { 300 }  // Your job's log goes here.
+
+fn after_job_died() {
+  var ledger = Ledger.restore(io.read_text(file), name: "census")
+  steps = steps_run_by("jan")
+  match ledger.commit_steps(ledger.resume("jan"), steps) {
+    :committed => Console.print(ledger.spent.to_fixed(2))  // 0.79, where the plan costs 1.39
+    :refused(reservation, reason) => {
+      ledger.park(take reservation)  // Without this line, the program doesn't compile.
+      Log.line("jan is still pending: {reason}")
+    }
+  }
+
+  io.save(file, ledger.save())
+}
+```
+
+A count from 1 up to the planned steps is never refused. A refusal changes nothing, and its reason is
+a `BadCount`:
+
+- `:below_one`. Cancel a job that ran nothing.
+- `:over_budget(refusal)`. The job ran more steps than it reserved, and the budget has no room for
+  them beside the entries and the other pending jobs. `refusal.needed` is the epsilon of them all.
+  You can cancel a job that hasn't started and try again. Otherwise **publish nothing from the extra
+  steps,** since committing as planned doesn't count them. To avoid this, reserve the most steps
+  that a job could run.
 
 ## What's proved
 The proofs are about calls that return. They take "the search's answer" as whatever the code works
@@ -134,8 +175,9 @@ out, so none of them says that an epsilon is a true guarantee.
 - `needed_for` is that epsilon for the entries, the pending releases and the new one together, or
   `spent` if that's higher. A reservation is granted exactly when it's within the budget, and a
   refusal names it. With nothing else pending, it's exactly what `spent` becomes on the commit.
-- All that's committed or pending is always part of one list of releases whose epsilon is within the
-  budget. That a part costs no more than the whole is only tested.
+- There's always one list of releases whose epsilon is within the budget, and which has at least the
+  steps that are committed or pending, at each rate and noise multiplier. That a part of those steps
+  costs no more than the whole is only tested.
 - `spent` never exceeds the budget, and never decreases. `spent`, `needed_for`, a refusal's `needed`
   and `renyi.epsilon` never exceed the plain sum of the releases that they cover. These hold because
   the code takes the lower or higher of those numbers and the search's answer. That this only ever
@@ -143,6 +185,12 @@ out, so none of them says that an epsilon is a true guarantee.
 - The search's answer for one or more releases is infinite, or is what the code's conversion formula
   gives at one order. The formula is given every step once, under its own rate and noise multiplier.
 - Committing appends exactly the reserved release, and ends one reservation.
+- Committing with a count appends exactly one entry, with the job's name, rate and noise multiplier
+  and that count. It ends that reservation, and the other jobs stay as they were. With the planned
+  count, it leaves the ledger as `commit` does.
+- A count is refused exactly when it's below 1, or is above the plan and takes the epsilon of the
+  entries and the pending jobs over the budget. A refusal says which, changes nothing, and gives the
+  same reservation back.
 - A refused reservation changes nothing. Cancelling ends one reservation and changes no entry or
   total. Reserving and then cancelling leaves the ledger as it was.
 - `steps` is the exact sum of the entries' steps.
@@ -159,11 +207,12 @@ out, so none of them says that an epsilon is a true guarantee.
 - Whatever the text, a restored ledger has the expected name and keeps all the rules above.
 
 ## What the compiler refuses
-Your program can't forget, reuse or make up a reservation, copy a ledger, write to its fields, or
-get a release that wasn't validated. test/misuse.sh tries each of those. A panic can still lose a
-reservation, which then holds its room until a restore parks or commits it. Nothing stops a program
-from starting or restoring a second ledger for the same data. Nor does anything stop it from swapping
-the reservations of equal jobs between two ledgers that have the same name, or none.
+Your program can't forget, reuse or make up a reservation, ignore a refused count, copy a ledger,
+write to its fields, or get a release that wasn't validated. test/misuse.sh tries each of those. A
+panic can still lose a reservation, which then holds its room until a restore parks or commits it.
+Nothing stops a program from starting or restoring a second ledger for the same data. Nor does
+anything stop it from swapping the reservations of equal jobs between two ledgers that have the same
+name, or none.
 
 ## What's only tested
 The numbers themselves aren't proved: that the curve and the conversion formula are right, that the
@@ -177,8 +226,8 @@ search ends and finds the best order, and so that the epsilon is a true guarante
   mixes of two to four releases of up to about 300 steps each, and a few runs of up to 14,063 steps.
   Longer runs and extreme settings have only the comparisons above.
 - **The ledger** is compared with plain lists, and is shared by jobs that run at once. That
-  `commit`, `cancel` and `park` accept every reservation of the ledger's own that they should is only
-  tested, and so is the order of `parked()`.
+  `commit`, `commit_steps`, `cancel` and `park` don't panic at a reservation of the ledger's own that
+  they should take is only tested, and so is the order of `parked()`.
 - **The text** is written and read back for generated records, floats and odd names. It's refused,
   with no panic, when it's cut anywhere, loses or repeats a line, or has a digit changed, and so are
   impossible ledgers with the right checksum. test/restore.stet times restoring 1,000 releases.
