@@ -236,7 +236,7 @@ pub fn Ledger.commit(edit self, take reservation: Reservation) {
 
   claim (old self).could_have_given(old reservation)
   claim @has_pending_of(old self, without: place) and @approved == old @approved
-  claim @entries == old @entries + [old reservation.release]
+  claim identical(@entries, old @entries + [old reservation.release])
   claim is_permutation(@pending + [old reservation.release], old @pending)
   claim @entry_names == old @entry_names + [old reservation.name]
   claim is_permutation(@pending_names + [old reservation.name], old @pending_names)
@@ -320,6 +320,9 @@ fn Ledger.add_entry(edit self, release: Release, name: Name?, alone: Epsilon) {
   proved require every kind: Release {
     steps_in_releases(@entries + @pending + [release], kind) <= steps_in_releases(@approved, kind)
   }
+
+  claim @spent
+    == max(old @spent, min(accountant.tightest(@entries, @delta), min(@plain_sum, @budget)))
 
   @entries.push(release)
   @entry_names.push(name)
