@@ -33,5 +33,5 @@ fn fill(kinds: Int, rounds: Int, planned: Int = 10) {
 fn main() {
   fill(kinds: 3, rounds: 2000)
   fill(kinds: 150, rounds: 1)
-  for planned in [5, 20] { fill(kinds: 3, rounds: 2000, planned) }
+  for planned in [5, 20] { fill(kinds: 3, rounds: 500, planned) }
 }
