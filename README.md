@@ -166,45 +166,55 @@ a `BadCount`:
   that a job could run.
 
 ## What's proved
-The proofs are about calls that return. They take "the search's answer" as whatever the code works
-out, so none of them says that an epsilon is a true guarantee.
+The proofs cover the bookkeeping, in calls that don't panic. **They don't show that an epsilon is a
+true guarantee.** Epsilons come from a numerical search for the best order, which is only tested.
 
+**Epsilons and the budget**
 - A release is refused exactly when its rate, noise multiplier or steps are out of range.
-- `renyi.epsilon` is the lower of the search's answer and the plain sum, and `renyi.plain_sum` adds
-  up the search's answers for each release alone.
+- The search is given every step once, under its own rate and noise multiplier. For one or more
+  releases, it returns infinity or what the code's formula gives at some order.
+- `renyi.plain_sum` adds up the search's answers for each release alone. `renyi.epsilon` is the lower
+  of that sum and the search's answer for them all.
 - `needed_for` is that epsilon for the entries, the pending releases and the new one together, or
-  `spent` if that's higher. A reservation is granted exactly when it's within the budget, and a
-  refusal names it. With nothing else pending, it's exactly what `spent` becomes on the commit.
-- There's always one list of releases whose epsilon is within the budget, and which has at least the
-  steps that are committed or pending, at each rate and noise multiplier. That a part of those steps
-  costs no more than the whole is only tested.
-- `spent` never exceeds the budget, and never decreases. `spent`, `needed_for`, a refusal's `needed`
-  and `renyi.epsilon` never exceed the plain sum of the releases that they cover. These hold because
-  the code takes the lower or higher of those numbers and the search's answer. That this only ever
-  corrects rounding is tested.
-- The search's answer for one or more releases is infinite, or is what the code's conversion formula
-  gives at one order. The formula is given every step once, under its own rate and noise multiplier.
-- Committing appends exactly the reserved release, and ends one reservation.
-- Committing with a count appends exactly one entry, with the job's name, rate and noise multiplier
-  and that count. It ends that reservation, and the other jobs stay as they were. With the planned
-  count, it leaves the ledger as `commit` does.
+  `spent` if that's higher. With nothing else pending, it's exactly what `spent` becomes on the commit.
+- A reservation is granted exactly when `needed_for` is within the budget. A refusal gives that number.
+- All the committed and pending steps are part of one set of releases whose epsilon is within the
+  budget. That a part costs no more than the whole is only tested.
+- `spent` never falls and never exceeds the budget. No epsilon that you're told exceeds the plain sum
+  of its releases. These hold because the code clamps the search's answer to those limits. That this
+  only ever corrects rounding is tested.
+- `steps` is the exact sum of the entries' steps.
+
+**Finishing a job**
+- Committing appends exactly the reserved release, under its job's name, and ends one reservation.
+- Committing with a count does the same, with that count as the steps. With the planned count, it
+  leaves the ledger as `commit` does.
+- Neither changes another job. But equal releases with no name aren't told apart, so the one that
+  leaves `pending` is the last of them.
 - A count is refused exactly when it's below 1, or is above the plan and takes the epsilon of the
   entries and the pending jobs over the budget. A refusal says which, changes nothing, and gives the
   same reservation back.
-- A refused reservation changes nothing. Cancelling ends one reservation and changes no entry or
-  total. Reserving and then cancelling leaves the ledger as it was.
-- `steps` is the exact sum of the entries' steps.
-- No two entries or pending releases have the same name. A name is refused exactly when it's empty
-  or in use, whatever the budget, and a commit records its reservation's name.
-- Only a job whose reservation is out can be parked. A resume succeeds exactly when its job is
-  parked, gives that job's release and unparks it. Neither changes anything else, and a failed
-  resume changes nothing.
-- No ledger takes a reservation from a ledger of another name, or for a job that it doesn't have out.
-- Restoring what a ledger saved is never refused. Every committed or pending release still counts,
-  `spent` is no lower, and exactly the named pending jobs are parked. If no unnamed release was
-  pending, the lists, names and totals are the same. These are about the record that the text holds.
-  Writing and reading the text itself is only tested.
-- Whatever the text, a restored ledger has the expected name and keeps all the rules above.
+- Cancelling ends one reservation, and changes no entry or total. That each of the other pending jobs
+  keeps its own name and release is only tested.
+- A refused reservation changes nothing, and neither does reserving and then cancelling.
+
+**Names and parking**
+- No two entries or pending jobs have the same name. A name is refused exactly when it's empty or in
+  use, whatever the budget.
+- A job can only be parked while you hold its reservation. A resume succeeds exactly when its job is
+  parked, and then gives that job's release and unparks it. Neither changes anything else.
+- A ledger only takes a reservation that's marked with its own name, for a job that's pending there
+  and isn't parked. That each reservation is marked with the right ledger's name is only tested.
+
+**Restarts**
+
+These are proved of the record that a text holds. Writing and reading the text is only tested, and
+so is that `restore` accepts the right ledger name.
+- A ledger's own record is never refused. Every committed or pending release still counts, `spent` is
+  no lower, and exactly the named pending jobs are parked. If no unnamed release was pending, the
+  lists, names and totals are the same.
+- Whatever the text, a restored ledger has the name that you asked for, and keeps the rules above
+  from then on. It knows nothing of what was spent after that text was saved.
 
 ## What the compiler refuses
 Your program can't forget, reuse or make up a reservation, ignore a refused count, copy a ledger,
