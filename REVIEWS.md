@@ -61,3 +61,64 @@ All from a separate program that added the package with `stet add`.
 - Three slips in a scratch copy, which left all 140 claims proved: `reserve` leaving the ledger's
   name off a reservation, `cancel` swapping two other jobs' names, and `restore` refusing a good
   text. The real code has none of them, but README.md's list of what's proved read as ruling them out.
+
+## 2027-01-07, of cfe24e9
+A second look at the same code, where the review above didn't go. Its two bugs are still open. I
+found no wrong epsilon for a given list of releases. There are two more bugs: a promise in README.md
+that fails when jobs run at once, and a slow call. T and delta are as above.
+
+### Bugs
+1. **Two jobs that each store the text as README.md says can lose one of them.** The package's own
+   calls answer correctly here. What's false is the promise about how to use them.
+   - Input: one program shares `Ledger(3.0, 1e-5, "census")` through a `shared port`, as
+     tests/jobs.tests does. `tasks.map` runs "jan" and "feb", and each does what `first_run` does:
+     `Shared.park(Shared.reserve_as(job, T))`, then `io.save(file, Shared.save())`, and then it
+     launches. A second program restores the file and commits the parked jobs, as `after_restart` does.
+   - Right answer: 1.963570 spent, with room for two more T. README.md says "Store it after reserving
+     and before the job runs. Then a crash can't lose a job that may have published something", and
+     that the ledger "is shared by jobs that run at once". It says to keep only the latest text and
+     to let one program at a time use it, but not that one program's saves have to take turns.
+   - What it did: **in 265 of 1,000 runs, both jobs launched and the file held only one.** Nothing
+     failed or warned. The restored ledger showed 1.392882 and granted three more T, which makes a
+     real 3.210158 on a budget of 3. With `max_tasks: 1`, none of 1,000 runs lost a job.
+2. **`renyi.epsilon` takes minutes on a long run that's listed step by step.** The answer was right.
+   - Input: `renyi.epsilon` of 1,000,000 copies of `Release(0.0001, 1.1, 1)`, which is 100 epochs
+     from a log with a line for each step. Built with `stet build`.
+   - Right answer: 0.506884, in under a second. The same steps as one release take 0.4 ms, and
+     `renyi.divergence` of the long list takes 9 ms. README.md offers the call for "any list of
+     releases", and gives no cost for it.
+   - What it did: **205 s,** and 23 s for 100,000 copies.
+
+### For the owner to decide
+README.md names each of these gaps, and the review above doesn't list them.
+
+- **Training on fixed batches can cost many times what the ledger shows.** T is 15 epochs of 200
+  batches, and shows 1.39. If the job goes through the same batches in order each epoch, as many data
+  loaders do, the exact epsilon is 20.56. README.md says only that each step has to sample "every
+  record independently". Should it name fixed and shuffled batches, which don't? For those,
+  `Release(1.0, 1.1, 15)`, with a step for each epoch, gives 21.90.
+- **A job that panics can't be finished while its ledger lives.** Four tasks under `tasks.isolated`
+  each reserve T by name from a shared ledger with a budget of 3, and panic. `parked()` is empty,
+  `resume` says that the job isn't parked, and `reserve_as` says that it's pending. A fifth T is
+  refused, with 0 spent. Only saving and restoring frees them, and by NOTES.md that also parks or
+  commits every healthy job that's running. Should README.md advise parking before risky work?
+- **Settings that are chosen from earlier results aren't covered,** though ordinary tuning does that,
+  and the ledger can't tell. I couldn't make it do harm. With two releases that fill a budget of 1, 3
+  or 8, and the worst of ten second releases for each first result, the real delta was at most 3.2e-6.
+
+### What I tried
+All from a separate program that added the package with `stet add`.
+
+- The curve at 600 fractional orders against 50-digit integration, with orders and rates next to 1,
+  and noise on both sides of 1/64, where the method changes. The worst relative error was 1e-13.
+- 1,500 epsilons at rate 1 against the closed form, with deltas from 1e-300 to 0.99. The worst
+  relative error was 1e-14.
+- 1,200 sweeps of one argument (rate, noise, steps or delta) and 1,500 of the order, with 150 points
+  each. No answer moved the wrong way by a part in a billion, and no call took over 30 ms.
+- Saved text across builds, since restoring checks the last digit. A WebAssembly build wrote and
+  restored 1,000 native texts byte for byte, and a JavaScript build did so for 100.
+- Every Unicode character in a ledger's name and a job's, saved, restored and resumed.
+- Restoring 10,000 to 1,000,000 different named jobs at rate 1. The time is linear, up to 5.3 s.
+- 21 ways to lose a reservation, copy a ledger or forge a release, by tasks, queues, ports, failures,
+  constants, `Frozen`, JSON and the `internal` calls. None compiled.
+- `stet release` of the package and `stet prove deps` in its user, which both pass.
