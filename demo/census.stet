@@ -1,0 +1,37 @@
+// README.md's example of jobs that run at once, and outlive their program. It writes census.ledger.
+
+import io
+import renyi { Ledger, Release }
+import tasks
+
+const file: Path = "census.ledger"
+
+shared port Census = Ledger { reserve_as, park, parked, resume, commit, commit_steps, save }
+
+fn store() { io.save(file, Census.save()) }
+
+fn launch(job: Str) { Console.print("launching {job}") }  // Your job goes here.
+
+fn start(job: Str) {
+  Census.park(Census.reserve_as(job, Release(rate: 0.005, noise: 1.1, steps: 3000)))
+  store()  // If this fails, the job doesn't run.
+  launch(job)
+}
+
+fn first_run(jobs: [Str]) {
+  with Census = Ledger(budget: 3.0, delta: 1e-5, name: "census") {
+    _ = tasks.map(jobs, job => start(job) catch e { Log.line("{job} didn't start: {e}") })
+  }
+}
+
+fn after_restart() {
+  with Census = Ledger.restore(io.read_text(file), name: "census") {
+    // Cancel a job instead only if you know that it published nothing.
+    for job in Census.parked() { Census.commit(Census.resume(job)) }
+    store()
+  }
+}
+
+fn main() {
+  if io.exists(file) { after_restart() } else { first_run(["jan", "feb"]) }
+}
