@@ -18,6 +18,11 @@ fn start(job: Str) {
   launch(job)
 }
 
+fn finish(job: Str) {
+  Census.commit(Census.resume(job))
+  store()
+}
+
 fn first_run(jobs: [Str]) {
   with Census = Ledger(budget: 3.0, delta: 1e-5, name: "census") {
     _ = tasks.map(jobs, job => start(job) catch e { Log.line("{job} didn't start: {e}") })
@@ -27,8 +32,7 @@ fn first_run(jobs: [Str]) {
 fn after_restart() {
   with Census = Ledger.restore(io.read_text(file), name: "census") {
     // Cancel a job instead only if you know that it published nothing.
-    for job in Census.parked() { Census.commit(Census.resume(job)) }
-    store()
+    for job in Census.parked() { finish(job) }
   }
 }
 
