@@ -31,6 +31,8 @@
 13. A job that I commit with a count has exactly one entry, with exactly that count, and no other job
     is changed.
 14. A refused count changes nothing, and I still can't forget to finish that job.
+15. If I store the text as README.md says, every job that has launched is in it, however many run at
+    once.
 
 ## Other rules
 - "Tightest" means by the conversion of Canonne, Kamath and Steinke, but never below the divergence,

@@ -74,31 +74,66 @@ for each release.
 
 ## Across restarts
 The package touches no files, so you store the text. **Store it after reserving and before the job
-runs.** Then a crash can't lose a job that may have published something.
+runs, and make all stores take turns,** as `store` does here. Then a crash can't lose a job that may
+have published something, however many run at once. This is demo/census.stet.
 
 ```stet
 import io
 import privacy/renyi { Ledger, Release }
+import semaphore
+import tasks
 
 const file: Path = "census.ledger"
 
+shared port Census = Ledger { reserve_as, park, parked, resume, commit, commit_steps, save }
+shared port Storing = semaphore.Semaphore
+
+// Stores take turns, and each asks for the text only once it has its turn.
+fn store() {
+  semaphore.with_permit(Storing, () => io.save(file, Census.save()))
+}
+
 fn launch(job: Str) { Console.print("launching {job}") }  // Your job goes here.
 
-fn first_run() {
-  var ledger = Ledger(budget: 3.0, delta: 1e-5, name: "census")
-  ledger.park(ledger.reserve_as("jan", Release(rate: 0.005, noise: 1.1, steps: 3000)))
-  io.save(file, ledger.save())  // If this fails, the job doesn't run.
-  launch("jan")
+fn start(job: Str) {
+  Census.park(Census.reserve_as(job, Release(rate: 0.005, noise: 1.1, steps: 3000)))
+  store()  // If this fails, the job doesn't run.
+  launch(job)
+}
+
+fn finish(job: Str) {
+  Census.commit(Census.resume(job))
+  store()
+}
+
+fn first_run(jobs: [Str]) {
+  with Census = Ledger(budget: 3.0, delta: 1e-5, name: "census") {
+    _ = tasks.map(jobs, job => start(job) catch e { Log.line("{job} didn't start: {e}") })
+  }
 }
 
 fn after_restart() {
-  var ledger = Ledger.restore(io.read_text(file), name: "census")
-  // Cancel a job instead only if you know that it published nothing.
-  for job in ledger.parked() { ledger.commit(ledger.resume(job)) }
-  io.save(file, ledger.save())
-  Console.print(ledger.spent.to_fixed(2))  // 1.39
+  with Census = Ledger.restore(io.read_text(file), name: "census") {
+    // Cancel a job instead only if you know that it published nothing.
+    for job in Census.parked() { finish(job) }
+  }
+}
+
+fn main() {
+  with Storing = semaphore.Semaphore.new(1) {
+    if io.exists(file) { after_restart() } else { first_run(["jan", "feb"]) }
+  }
 }
 ```
+
+Once tasks share a ledger, each of these is **unsafe**. An older text can land on top of a newer one,
+and a job that has launched is then missing from the file, with nothing to warn you.
+
+- Calling `io.save(file, Census.save())` without the permit, even once, and even after a commit.
+- Calling `Census.save()` before you have the permit, or giving the permit up before the write ends.
+- Giving the semaphore more than one permit, or giving each task its own.
+
+To share a ledger between cores, make both ports `locked` in place of `shared`.
 
 Every named job that was pending comes back parked. An unnamed one may have run, and can't be asked
 for, so restoring commits it.
@@ -108,7 +143,7 @@ a ledger stops there. An old text forgets what was reserved since, and two ledge
 text can each spend what's left. Keep only the latest, let one program at a time use it, and protect
 it as you would the data. Its checksum only catches accidents.
 
-This is what `first_run` stores. Names are JSON strings, and the last line has the SHA-256 of those
+This is what `first_run(["jan"])` stores. Names are JSON strings, and the last line has the SHA-256 of those
 before it. Keep it exactly, with its line endings and its last line break.
 
 ```text
@@ -135,23 +170,20 @@ planned,** with `commit`. Where it stopped says something about the data, so the
 shorter run wouldn't be a true guarantee, and the ledger can't tell. Give a count only if it had
 nothing to do with the data, as when a machine is taken away or the last epoch is rounded up.
 
-Here the job that `first_run` launched died partway, and this runs in place of `after_restart`.
+If a job in the example above died partway, this runs in place of `finish`. Its 300 steps cost 0.79,
+where the plan costs 1.39.
 
 ```stet
 fn steps_run_by(_job: Str) -> Int { 300 }  // Your job's log goes here.
 
-fn after_job_died() {
-  var ledger = Ledger.restore(io.read_text(file), name: "census")
-  steps = steps_run_by("jan")
-  match ledger.commit_steps(ledger.resume("jan"), steps) {
-    :committed => Console.print(ledger.spent.to_fixed(2))  // 0.79, where the plan costs 1.39
+fn finish_partway(job: Str) {
+  match Census.commit_steps(Census.resume(job), steps_run_by(job)) {
+    :committed => store()
     :refused(reservation, reason) => {
-      ledger.park(take reservation)  // Without this line, the program doesn't compile.
-      Log.line("jan is still pending: {reason}")
+      Census.park(take reservation)  // Without this line, the program doesn't compile.
+      Log.line("{job} is still pending: {reason}")
     }
   }
-
-  io.save(file, ledger.save())
 }
 ```
 
@@ -238,6 +270,9 @@ search ends and finds the best order, and so that the epsilon is a true guarante
 - **The ledger** is compared with plain lists, and is shared by jobs that run at once. That
   `commit`, `commit_steps`, `cancel` and `park` don't panic at a reservation of the ledger's own that
   they should take is only tested, and so is the order of `parked()`.
+- **Storing** as shown above is simulated with up to five tasks, under slow and failing disks, cancels
+  and panics. The file has to hold every launched job at each moment, and after a power failure.
+  test/storing.sh runs the example 200 times on a real disk.
 - **The text** is written and read back for generated records, floats and odd names. It's refused,
   with no panic, when it's cut anywhere, loses or repeats a line, or has a digit changed, and so are
   impossible ledgers with the right checksum. test/restore.stet times restoring 1,000 releases.

@@ -2,13 +2,18 @@
 
 import io
 import renyi { Ledger, Release }
+import semaphore
 import tasks
 
 const file: Path = "census.ledger"
 
 shared port Census = Ledger { reserve_as, park, parked, resume, commit, commit_steps, save }
+shared port Storing = semaphore.Semaphore
 
-fn store() { io.save(file, Census.save()) }
+// Stores take turns, and each asks for the text only once it has its turn.
+fn store() {
+  semaphore.with_permit(Storing, () => io.save(file, Census.save()))
+}
 
 fn launch(job: Str) { Console.print("launching {job}") }  // Your job goes here.
 
@@ -37,5 +42,19 @@ fn after_restart() {
 }
 
 fn main() {
-  if io.exists(file) { after_restart() } else { first_run(["jan", "feb"]) }
+  with Storing = semaphore.Semaphore.new(1) {
+    if io.exists(file) { after_restart() } else { first_run(["jan", "feb"]) }
+  }
+}
+
+fn steps_run_by(_job: Str) -> Int { 300 }  // Your job's log goes here.
+
+fn finish_partway(job: Str) {
+  match Census.commit_steps(Census.resume(job), steps_run_by(job)) {
+    :committed => store()
+    :refused(reservation, reason) => {
+      Census.park(take reservation)  // Without this line, the program doesn't compile.
+      Log.line("{job} is still pending: {reason}")
+    }
+  }
 }

@@ -5,6 +5,7 @@ import tasks
 import ../tests/helpers { record_as, training }
 
 with Fs, Disk, FileInfo, FileControl = FakeDisk.new(), Console = FakeStdout.new()
+with Storing = semaphore.Semaphore.new(1)
 
 fn stored() -> Ledger { Ledger.restore(io.read_text(file), name: "census") }
 
@@ -18,6 +19,12 @@ test "two jobs that start at once are both stored, whichever store is the slower
   for job in ["mar", "apr"] { record_as(edit ledger, job, training()) }
   expect record_as(edit ledger, "may", training()) fails OverBudget { needed, .. }
     and needed.to_fixed(6) == "3.210158"
+}
+
+test "a job that died partway is stored with the steps that it ran" {
+  first_run(["jan"])
+  with Census = stored() { finish_partway("jan") }
+  expect stored().spent.to_fixed(2) == "0.79" and stored().entry_names == ["jan"]
 }
 
 // One more than the budget has room for.
@@ -53,4 +60,13 @@ test "from when a job launches, the stored text has it, whatever else runs or fa
 
     Disk.restart(Sim.below(9))  // The power fails.
   })
+}
+
+const readme: Str = embed "../README.md"
+const example: Str = embed "census.stet"
+
+test "README.md shows this example, word for word" {
+  for part in example.split_text("\n\n").list()[1..] {
+    expect readme.contains(part.replace("import renyi", "import privacy/renyi"))
+  }
 }
