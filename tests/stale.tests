@@ -50,3 +50,47 @@ test "its own ledger still takes it, and the restored one takes the resumed one"
   after.commit(take resumed)
   expect before.pending.is_empty() and after.spent.to_fixed(6) == "1.392882"
 }
+
+// Each is a job, and says whether it has a name.
+type Jobs = List<Bool> where 1 <= it.size <= 4
+type Restarts = Int where 0 <= it <= 2
+
+// Returns a reservation for each job, by resuming it if it's parked.
+fn take_out(edit ledger: Ledger, jobs: Jobs) -> List<Reservation> {
+  var open = List<Reservation>()
+  for at, is_named in jobs {
+    name: Text? = if is_named { "job {at}" } else { none }
+    open.push(ledger.resume("job {at}") catch _ { reserved(edit ledger, name) })
+  }
+
+  open
+}
+
+// Restarts the ledger that many times, each with one more entry.
+fn after_restarts(take ledger: Ledger, count: Int) -> Ledger {
+  var latest = ledger
+  for _ in 0..count {
+    latest.commit(reserved(edit latest, none))
+    latest = restored_from(latest)
+  }
+
+  latest
+}
+
+test "no ledger takes a reservation from one that it descends from, whatever both have out" (
+  name: Str?,
+  jobs: Jobs,
+  chosen: u8,
+  use: Use,
+  earlier: Restarts,
+  later: Restarts,
+) {
+  expect panic_of(() => {
+    var before = after_restarts(Ledger(100.0, delta, name), earlier)
+    before.commit(reserved(edit before, none))
+    var kept = take_out(edit before, jobs), after = after_restarts(restored_from(before), later)
+    _own = take_out(edit after, jobs)
+    give(edit after, kept.remove(Int(chosen) % jobs.size), use)
+    panic("it was accepted")
+  }) == "this reservation is from another ledger"
+}
