@@ -33,6 +33,8 @@
 14. A refused count changes nothing, and I still can't forget to finish that job.
 15. If I store the text as README.md says, every job that has launched is in it, however many run at
     once.
+16. A restored ledger never takes a reservation from the ledger that saved its text, named or not,
+    unless both were restored from that very same text.
 
 ## Other rules
 - "Tightest" means by the conversion of Canonne, Kamath and Steinke, but never below the divergence,
@@ -53,7 +55,7 @@
 - A job's name that's empty, pending or committed is refused before the budget is looked at.
   Cancelling frees it.
 - A reservation panics in a ledger of another name, or in one that doesn't have that job out for that
-  release. So one from before a restore can't finish the job that came back parked.
+  release. It also panics unless both ledgers are new, or both were restored from the same text.
 - Only a named reservation can be parked. It holds its room, and parked jobs are listed in the order
   reserved.
 - Restoring parks every named pending job, and commits the unnamed ones in the order reserved. It

@@ -143,6 +143,11 @@ a ledger stops there. An old text forgets what was reserved since, and two ledge
 text can each spend what's left. Keep only the latest, let one program at a time use it, and protect
 it as you would the data. Its checksum only catches accidents.
 
+A restored ledger panics at a reservation from the ledger that saved its text, so `resume` the job
+instead. **But two ledgers restored from the very same text can't be told apart,** and may take each
+other's reservations. That includes restoring a text, saving it unchanged and restoring it again.
+Resuming and parking don't change the text.
+
 This is what `first_run(["jan"])` stores. Names are JSON strings, and the last line has the SHA-256 of those
 before it. Keep it exactly, with its line endings and its last line break.
 
@@ -235,8 +240,9 @@ true guarantee.** Epsilons come from a numerical search for the best order, whic
   use, whatever the budget.
 - A job can only be parked while you hold its reservation. A resume succeeds exactly when its job is
   parked, and then gives that job's release and unparks it. Neither changes anything else.
-- A ledger only takes a reservation that's marked with its own name, for a job that's pending there
-  and isn't parked. That each reservation is marked with the right ledger's name is only tested.
+- Each reservation is marked with its ledger's name, and with the SHA-256 of any text that the ledger
+  was restored from. A ledger only takes one with its own mark, for a job that's pending there and
+  isn't parked.
 
 **Restarts**
 
@@ -253,8 +259,8 @@ Your program can't forget, reuse or make up a reservation, ignore a refused coun
 write to its fields, or get a release that wasn't validated. test/misuse.sh tries each of those. A
 panic can still lose a reservation, which then holds its room until a restore parks or commits it.
 Nothing stops a program from starting or restoring a second ledger for the same data. Nor does
-anything stop it from swapping the reservations of equal jobs between two ledgers that have the same
-name, or none.
+anything stop it from swapping the reservations of equal jobs between two new ledgers that have the
+same name, or none, or between two that were restored from the same text.
 
 ## What's only tested
 The numbers themselves aren't proved: that the curve and the conversion formula are right, that the
@@ -280,4 +286,4 @@ search ends and finds the best order, and so that the epsilon is a true guarante
 ## What's checked at run time
 Each of these would be a panic: an epsilon that's negative or a NaN, a budget, a delta or an order
 that's out of range, parking an unnamed reservation, and giving a reservation to a ledger that has
-another name, or doesn't have that job and release out.
+another mark, or doesn't have that job and release out.

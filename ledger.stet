@@ -1,6 +1,7 @@
 // A record of releases, kept within a budget.
 
 import json
+import sha256
 import ./accountant { Delta, Epsilon }
 import ./names { Name, uses_of }
 import ./record { BadRecord, Job, Record, names_of, releases_of }
@@ -10,6 +11,8 @@ import ./release { Release, is_part_of, steps_in_releases }
 // spend the whole budget.
 pub unique type Ledger {
   pub readonly name: Name?,
+  // The digest of the text that it was restored from, if it was.
+  origin: Digest? = none,
   pub readonly budget: Epsilon,
   pub readonly delta: Delta,
   // The releases that have been committed, oldest first.
@@ -72,6 +75,15 @@ pub unique type Ledger {
   claim every method {
     @spent >= old @spent and @name == old @name and @budget == old @budget and @delta == old @delta
   }
+  claim every method { @origin == old @origin }
+
+internal type Digest = [u8; 32]
+
+// What a reservation knows its ledger by. A restored ledger has the name and the jobs of the one
+// that saved its text, so only the origin tells those two apart.
+data Issuer { name: Name?, origin: Digest? }
+
+fn Ledger.issuer(self) -> Issuer { Issuer { name: @name, origin: @origin } }
 
 // Holds a release's share of the budget. Every path has to pass it to `commit`, `commit_steps`,
 // `cancel` or `park`, on the ledger that it came from.
@@ -79,7 +91,7 @@ pub unique type Reservation {
   pub readonly release: Release,
   // The job's name.
   pub readonly name: Name?,
-  ledger_name: Name?,
+  issuer: Issuer,
 } must finish
 
 // `needed` is the epsilon of the entries, the pending releases and the refused one together.
@@ -124,7 +136,7 @@ pub NotParked is Shown {
 }
 
 pub fn Ledger.new(budget: Epsilon, delta: Delta, name: Str? = none) -> Ledger {
-  claim result.name == names.given(name)
+  claim result.name == names.given(name) and result.has_origin(none)
   claim result.budget == budget and result.delta == delta and result.spent == 0.0
   claim result.entries.is_empty() and result.pending.is_empty()
 
@@ -181,7 +193,9 @@ pub fn Ledger.reserve(edit self, release: Release) -> Reservation fails OverBudg
   }
 
   claim @has_record_of(old self) and identical(@parked_names, old @parked_names)
-  claim if succeeds { @approved_before == old @approved }
+  claim if succeeds {
+    @approved_before == old @approved and @could_have_given(result)
+  }
 
   @grant(release, name: none)
 }
@@ -208,7 +222,9 @@ pub fn Ledger.reserve_as(edit self, name: Str, release: Release) -> Reservation
   }
 
   claim @has_record_of(old self) and identical(@parked_names, old @parked_names)
-  claim if succeeds { @approved_before == old @approved }
+  claim if succeeds {
+    @approved_before == old @approved and @could_have_given(result)
+  }
 
   job = names.given(name) else fail BadName.empty
   if @pending_names.has(job) { fail BadName.already_pending }
@@ -227,7 +243,7 @@ fn Ledger.grant(edit self, release: Release, name: Name?) -> Reservation fails O
   @pending.push(release)
   @pending_names.push(name)
   @pending_epsilons.push(alone)
-  Reservation { release, name, ledger_name: @name }
+  Reservation { release, name, issuer: @issuer() }
 }
 
 // Records a release that has run. It can't be refused, since the privacy is already spent.
@@ -392,27 +408,27 @@ pub fn Ledger.resume(edit self, name: Str) -> Reservation fails NotParked {
     @is_parked(job) == (job != name and (old self).is_parked(job))
   }
 
-  claim if succeeds { result.name == name and @holds(result.name, result.release) }
+  claim if succeeds { result.name == name and @could_have_given(result) }
 
   if not @parked_names.swap_remove(name) { fail NotParked { name } }
   at = @pending_names.find_where(each => each == name) else panic("a parked job is pending")
-  Reservation { release: @pending[at], name: @pending_names[at], ledger_name: @name }
+  Reservation { release: @pending[at], name: @pending_names[at], issuer: @issuer() }
 }
 
 // Returns where the reservation's job is among the pending ones. Equal releases with no name are
 // interchangeable, and taking the last lets `cancel` undo `reserve` exactly.
 fn Ledger.position_of(self, reservation: Reservation) -> Int {
   claim result == @place_of(reservation)
-  claim 0 <= result < @pending.size and reservation.ledger_name == @name
+  claim 0 <= result < @pending.size and reservation.issuer == @issuer()
   claim @pending[result] == reservation.release and @pending_names[result] == reservation.name
   claim if reservation.name is some(job) { @is_out(job) }
   claim every later in result + 1..@pending.size {
     @pending[later] != reservation.release or @pending_names[later] != reservation.name
   }
 
-  // A parked job has no reservation out, so this one would be a second, as from before a restore.
+  // A parked job has no reservation out, so this one would be from a ledger with the same issuer.
   is_parked = reservation.name is some(job) and @parked_names.has(job)
-  if reservation.ledger_name == @name and not is_parked {
+  if reservation.issuer == @issuer() and not is_parked {
     for at in reverse 0..@pending.size {
       if @pending[at] == reservation.release and @pending_names[at] == reservation.name {
         return at
@@ -475,18 +491,21 @@ fn jobs_of(job_names: [Name?], releases: [Release]) -> List<Job> {
 // Returns the ledger that saved the text, which has to have this name. Each named job that was
 // pending is parked. An unnamed one may have run, and can't be asked for, so it's committed.
 pub fn Ledger.restore(text: Str, name: Str? = none) -> Ledger fails BadRecord {
-  claim if succeeds { result.name == names.given(name) }
+  claim if succeeds {
+    result.name == names.given(name) and result.has_origin(sha256.sha256(text))
+  }
+
   claim if succeeds { result.is_restored_from(record.parse(text)) }
 
   saved = record.parse(text)
   if saved.name != names.given(name) { fail :other_ledger(saved.name) }
-  Ledger.from_record(saved)
+  Ledger.from_record(saved, origin: sha256.sha256(text))
 }
 
 // This doesn't replay the releases, which would take a search for each over all those before it.
-internal fn Ledger.from_record(saved: Record) -> Ledger fails BadRecord {
+internal fn Ledger.from_record(saved: Record, origin: Digest) -> Ledger fails BadRecord {
   claim succeeds == is_possible(saved)
-  claim if succeeds { result.is_restored_from(saved) }
+  claim if succeeds { result.is_restored_from(saved) and result.has_origin(origin) }
 
   (budget, delta) = (saved.budget, saved.delta)
   if record.repeated_name(saved.entries + saved.pending) is some(job) { fail :repeated_name(job) }
@@ -520,6 +539,7 @@ internal fn Ledger.from_record(saved: Record) -> Ledger fails BadRecord {
   proof record.split_by_name(saved.entries, saved.pending)
   Ledger {
     name: saved.name,
+    origin,
     budget,
     delta,
     entries,
@@ -607,9 +627,12 @@ pub spec fn Ledger.place_of(self, reservation: Reservation) -> Int {
   ) else -1
 }
 
-// Whether the reservation is from a ledger of this name, for a job that this one has out.
+pub spec fn Ledger.has_origin(self, origin: Digest?) -> Bool { @origin == origin }
+
+// Whether the reservation is from a ledger of this name and origin, for a job that this one has
+// out.
 pub spec fn Ledger.could_have_given(self, reservation: Reservation) -> Bool {
-  reservation.ledger_name == @name
+  reservation.issuer == Issuer { name: @name, origin: @origin }
     and @holds(reservation.name, reservation.release)
     and not (reservation.name is some(job) and @is_parked(job))
 }

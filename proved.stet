@@ -1,6 +1,7 @@
 // Laws about several calls. This file is only here for its proofs, and users can't import it.
 
-import ./ledger { Ledger, Reservation }
+import sha256
+import ./ledger { Digest, Ledger, Reservation }
 import ./names { Name }
 import ./record
 import ./release { Release, copies }
@@ -55,7 +56,7 @@ pub fn planned_count(
 }
 
 // This is `save` and then `restore`, without the text between them.
-pub fn restart(ledger: Ledger) -> Ledger {
+pub fn restart(ledger: Ledger, origin: Digest) -> Ledger {
   claim succeeds
 
   // A restart never gives budget back.
@@ -100,7 +101,7 @@ pub fn restart(ledger: Ledger) -> Ledger {
     identical(named, saved.pending) and unnamed.is_empty()
   }
 
-  restored = Ledger.from_record(saved)
+  restored = Ledger.from_record(saved, origin)
   prove identical(
     restored.entries,
     saved.entries.map(job => job.release) + unnamed.map(job => job.release),
@@ -116,4 +117,11 @@ pub fn restart(ledger: Ledger) -> Ledger {
 
   prove if not ledger.pending_names.has(none) { identical(restored.entries, ledger.entries) }
   restored
+}
+
+// No reservation suits both a ledger that was restored from a text and one that wasn't.
+pub proof fn told_apart(before: Ledger, after: Ledger, text: Str, reservation: Reservation) {
+  require after.has_origin(sha256.sha256(text)) and not before.has_origin(sha256.sha256(text))
+
+  claim not (before.could_have_given(reservation) and after.could_have_given(reservation))
 }
