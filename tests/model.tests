@@ -47,7 +47,7 @@ test "the ledger agrees with plain lists" (calls: Calls) {
       }
     }
 
-    expect ledger.entries == committed and ledger.pending.size == open.size
+    expect ledger.entries == committed and ledger.pending == open.map(each => each.release)
     expect ledger.steps == committed.sum(release => release.steps)
     expect spent_before <= ledger.spent <= min(budget, ledger.plain_sum)
     expect ledger.spent.is_near(renyi.epsilon(committed, delta), 1e-14)
@@ -93,8 +93,12 @@ fn Model.reserve(edit self, name: Str?, release: Release) -> Bool {
   true
 }
 
-fn Model.finish(edit self, name: Name?, release: Release, ending: Ending) {
-  at = @pending.find_last_where(job => job == Job { name, release }) else panic("it isn't out")
+// Returns the positions of the pending jobs that have a reservation out.
+fn Model.out(self) -> List<Int> {
+  List.filled_by(@pending.size, at => at).filter(at => not @pending[at].is_parked)
+}
+
+fn Model.finish(edit self, at: Int, ending: Ending) {
   match ending {
     :commit => @entries.push(@pending.remove(at))
     :cancel => _ = @pending.remove(at)
@@ -103,11 +107,12 @@ fn Model.finish(edit self, name: Name?, release: Release, ending: Ending) {
 }
 
 // Returns why it was refused, if it was.
-fn Model.commit_steps(edit self, name: Name?, planned: Release, steps: Int) -> BadCount? {
+fn Model.commit_steps(edit self, at: Int, steps: Int) -> BadCount? {
   if steps < 1 { return BadCount.below_one }
+  (name, planned) = (@pending[at].name, @pending[at].release)
   ran = Release(planned.rate, planned.noise, steps) catch _ { panic("it's valid") }
   var after = copy self
-  after.finish(name, planned, :cancel)
+  after.finish(at, :cancel)
   needed = renyi.epsilon((after.entries + after.pending).map(job => job.release) + [ran], delta)
   if needed > budget { return BadCount.over_budget(OverBudget { needed, budget }) }
   after.entries.push(Job { name, release: ran })
@@ -139,6 +144,7 @@ fn Model.expect_to_match(self, ledger: Ledger) {
   expect ledger.plain_sum == renyi.plain_sum(committed, delta)
 }
 
+// `open` is kept in the order reserved, so a reservation's job is known by its place alone.
 test "the ledger agrees with plain lists of jobs, across parking and restarts" (steps: Steps) {
   set_time_limit(120s)
   var ledger = Ledger(budget, delta, name: "census"), open = List<Reservation>(), model = Model {}
@@ -161,14 +167,14 @@ test "the ledger agrees with plain lists of jobs, across parking and restarts" (
       }
       :finish(number, chosen) => if pick(edit open, number) is some(reservation) {
         ending = if reservation.name is none and chosen == :park { Ending.commit } else { chosen }
-        model.finish(reservation.name, reservation.release, ending)
+        model.finish(model.out()[Int(number) % count], ending)
         finish(edit ledger, take reservation, ending)
       }
       :count(number, run) => if pick(edit open, number) is some(reservation) {
         ran = reservation.release.steps * run.factor + run.extra
-        if model.commit_steps(reservation.name, reservation.release, ran) is some(expected) {
+        if model.commit_steps(model.out()[Int(number) % count], ran) is some(expected) {
           (job, reason) = refuse_count(edit ledger, take reservation, ran)
-          open.push(job)
+          open.insert(Int(number) % count, job)
           expect reason == expected
         } else {
           commit_counted(edit ledger, take reservation, ran)
@@ -176,9 +182,10 @@ test "the ledger agrees with plain lists of jobs, across parking and restarts" (
       }
       :resume(label) => {
         name = label.name else "unknown"
-        open.push(ledger.resume(name)) catch _ {}
-        expect model.resume(name)
-          == if open.size > count { some(open[count].release) } else { none }
+        release = model.resume(name)
+        place = model.out().find_where(at => model.pending[at].name == name) else 0
+        open.insert(place, ledger.resume(name)) catch _ {}
+        expect release == if open.size > count { some(open[place].release) } else { none }
         expect ledger.save() == text_before
       }
       :restart => {
