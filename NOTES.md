@@ -35,6 +35,7 @@
     once.
 16. A restored ledger never takes a reservation from the ledger that saved its text, named or not,
     unless both were restored from that very same text.
+17. A reservation finishes only its own job, and leaves the other jobs in the order reserved.
 
 ## Other rules
 - "Tightest" means by the conversion of Canonne, Kamath and Steinke, but never below the divergence,

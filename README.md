@@ -226,13 +226,12 @@ true guarantee.** Epsilons come from a numerical search for the best order, whic
 - Committing appends exactly the reserved release, under its job's name, and ends one reservation.
 - Committing with a count does the same, with that count as the steps. With the planned count, it
   leaves the ledger as `commit` does.
-- Neither changes another job. But equal releases with no name aren't told apart, so the one that
-  leaves `pending` is the last of them.
+- Each reservation has a number that no other pending job has. Finishing it in any way removes just
+  that job, and leaves the others in the order reserved.
 - A count is refused exactly when it's below 1, or is above the plan and takes the epsilon of the
   entries and the pending jobs over the budget. A refusal says which, changes nothing, and gives the
   same reservation back.
-- Cancelling ends one reservation, and changes no entry or total. That each of the other pending jobs
-  keeps its own name and release is only tested.
+- Cancelling changes no entry or total.
 - A refused reservation changes nothing, and neither does reserving and then cancelling.
 
 **Names and parking**

@@ -19,10 +19,13 @@ pub unique type Ledger {
   pub readonly entries: List<Release> = [],
   // Each entry's job, at the same position.
   pub readonly entry_names: List<Name?> = [],
-  // The releases that are reserved, and haven't been committed or cancelled yet.
+  // The releases that are reserved, and haven't been committed or cancelled yet, oldest first.
   pub readonly pending: List<Release> = [],
   // Each pending release's job, at the same position.
   pub readonly pending_names: List<Name?> = [],
+  // Each pending job's number, at the same position. Equal jobs with no name differ only in this.
+  pending_ids: List<Int> = [],
+  next_id: Int = 0,
   // The pending jobs that have no reservation out.
   parked_names: Set<Name> = Set(),
   // Each pending release's own epsilon, so that it's searched for only once.
@@ -67,6 +70,12 @@ pub unique type Ledger {
   // Nothing that was committed is left out of the reported epsilon.
   claim @spent >= min(accountant.tightest(@entries, @delta), min(@plain_sum, @budget))
   claim @entry_names.size == @entries.size and @pending_names.size == @pending.size
+  // The pending jobs are in the order reserved, and no number is given out twice.
+  claim @pending_ids.size == @pending.size
+  claim every later in 0..@pending_ids.size {
+    @pending_ids[later] < @next_id
+      and every at in 0..later { @pending_ids[at] < @pending_ids[later] }
+  }
   // No job is pending twice, committed twice, or both pending and committed.
   claim every job: Name {
     uses_of(@entry_names, job) + uses_of(@pending_names, job) <= 1
@@ -75,7 +84,7 @@ pub unique type Ledger {
   claim every method {
     @spent >= old @spent and @name == old @name and @budget == old @budget and @delta == old @delta
   }
-  claim every method { @origin == old @origin }
+  claim every method { @origin == old @origin and @next_id >= old @next_id }
 
 internal type Digest = [u8; 32]
 
@@ -91,6 +100,7 @@ pub unique type Reservation {
   pub readonly release: Release,
   // The job's name.
   pub readonly name: Name?,
+  id: Int,
   issuer: Issuer,
 } must finish
 
@@ -193,8 +203,9 @@ pub fn Ledger.reserve(edit self, release: Release) -> Reservation fails OverBudg
   }
 
   claim @has_record_of(old self) and identical(@parked_names, old @parked_names)
+  claim if succeeds { @approved_before == old @approved }
   claim if succeeds {
-    @approved_before == old @approved and @could_have_given(result)
+    @could_have_given(result) and @pending_ids == old @pending_ids + [result.id]
   }
 
   @grant(release, name: none)
@@ -222,8 +233,9 @@ pub fn Ledger.reserve_as(edit self, name: Str, release: Release) -> Reservation
   }
 
   claim @has_record_of(old self) and identical(@parked_names, old @parked_names)
+  claim if succeeds { @approved_before == old @approved }
   claim if succeeds {
-    @approved_before == old @approved and @could_have_given(result)
+    @could_have_given(result) and @pending_ids == old @pending_ids + [result.id]
   }
 
   job = names.given(name) else fail BadName.empty
@@ -243,7 +255,10 @@ fn Ledger.grant(edit self, release: Release, name: Name?) -> Reservation fails O
   @pending.push(release)
   @pending_names.push(name)
   @pending_epsilons.push(alone)
-  Reservation { release, name, issuer: @issuer() }
+  id = @next_id
+  @next_id += 1
+  @pending_ids.push(id)
+  Reservation { release, name, id, issuer: @issuer() }
 }
 
 // Records a release that has run. It can't be refused, since the privacy is already spent.
@@ -359,16 +374,13 @@ fn cost_of(entries: [Release], plain_sum: Epsilon, budget: Epsilon, delta: Delta
 
 // Gives back the room of a release that published nothing.
 pub fn Ledger.cancel(edit self, take reservation: Reservation) {
+  spec place = (old self).place_of(old reservation)
+
   claim (old self).could_have_given(old reservation)
   claim @has_record_of(old self) and identical(@parked_names, old @parked_names)
   claim is_permutation(@pending + [old reservation.release], old @pending)
-  claim if (old @pending).last() == old reservation.release
-      and (old @pending_names).last() == some(old reservation.name) {
-    @pending + [old reservation.release] == old @pending
-      and @pending_names + [old reservation.name] == old @pending_names
-      and @approved == (old @approved_before else old @approved)
-  }
-
+  claim @has_pending_of(old self, without: place)
+  claim if place == @pending.size { @approved == (old @approved_before else old @approved) }
   claim is_permutation(@pending_names + [old reservation.name], old @pending_names)
 
   at = @position_of(reservation)
@@ -412,28 +424,29 @@ pub fn Ledger.resume(edit self, name: Str) -> Reservation fails NotParked {
 
   if not @parked_names.swap_remove(name) { fail NotParked { name } }
   at = @pending_names.find_where(each => each == name) else panic("a parked job is pending")
-  Reservation { release: @pending[at], name: @pending_names[at], issuer: @issuer() }
+  Reservation {
+    release: @pending[at],
+    name: @pending_names[at],
+    id: @pending_ids[at],
+    issuer: @issuer(),
+  }
 }
 
-// Returns where the reservation's job is among the pending ones. Equal releases with no name are
-// interchangeable, and taking the last lets `cancel` undo `reserve` exactly.
+// Returns where the reservation's job is among the pending ones.
 fn Ledger.position_of(self, reservation: Reservation) -> Int {
   claim result == @place_of(reservation)
   claim 0 <= result < @pending.size and reservation.issuer == @issuer()
   claim @pending[result] == reservation.release and @pending_names[result] == reservation.name
   claim if reservation.name is some(job) { @is_out(job) }
-  claim every later in result + 1..@pending.size {
-    @pending[later] != reservation.release or @pending_names[later] != reservation.name
-  }
 
   // A parked job has no reservation out, so this one would be from a ledger with the same issuer.
   is_parked = reservation.name is some(job) and @parked_names.has(job)
-  if reservation.issuer == @issuer() and not is_parked {
-    for at in reverse 0..@pending.size {
-      if @pending[at] == reservation.release and @pending_names[at] == reservation.name {
-        return at
-      }
-    }
+  if reservation.issuer == @issuer()
+      and not is_parked
+      and @pending_ids.find_last_where(id => id == reservation.id) is some(at)
+      and @pending[at] == reservation.release
+      and @pending_names[at] == reservation.name {
+    return at
   }
 
   panic("this reservation is from another ledger")
@@ -447,6 +460,7 @@ fn Ledger.remove_pending(edit self, at: Int) -> Epsilon {
   @approved_before = none
   _ = @pending.remove(at)
   _ = @pending_names.remove(at)
+  _ = @pending_ids.remove(at)
   @pending_epsilons.remove(at)
 }
 
@@ -546,6 +560,8 @@ internal fn Ledger.from_record(saved: Record, origin: Digest) -> Ledger fails Ba
     entry_names: names_of(saved.entries) + names_of(unnamed),
     pending: releases_of(named),
     pending_names: names_of(named),
+    pending_ids: List.filled_by(named.size, at => at),
+    next_id: named.size,
     parked_names: Set.of(named.filter_map(job => job.name)),
     pending_epsilons: named.map(job => accountant.tightest([job.release], delta)),
     spent,
@@ -612,19 +628,9 @@ pub spec fn Ledger.is_out(self, job: Name) -> Bool {
   @pending_names.has(job) and not @is_parked(job)
 }
 
-// Whether the release is pending under that name.
-pub spec fn Ledger.holds(self, name: Name?, release: Release) -> Bool {
-  any at in 0..@pending.size {
-    @pending_names.get(at) == some(name) and @pending[at] == release
-  }
-}
-
-// Returns the last position where the reservation's job is pending, or -1.
+// Returns the position of the pending job that has the reservation's number, or -1.
 pub spec fn Ledger.place_of(self, reservation: Reservation) -> Int {
-  range_list(0, @pending.size).find_last_where(
-    at => @pending.get(at) == reservation.release
-      and @pending_names.get(at) == some(reservation.name)
-  ) else -1
+  @pending_ids.find(reservation.id) else -1
 }
 
 pub spec fn Ledger.has_origin(self, origin: Digest?) -> Bool { @origin == origin }
@@ -633,7 +639,8 @@ pub spec fn Ledger.has_origin(self, origin: Digest?) -> Bool { @origin == origin
 // out.
 pub spec fn Ledger.could_have_given(self, reservation: Reservation) -> Bool {
   reservation.issuer == Issuer { name: @name, origin: @origin }
-    and @holds(reservation.name, reservation.release)
+    and @pending.get(@place_of(reservation)) == reservation.release
+    and @pending_names.get(@place_of(reservation)) == some(reservation.name)
     and not (reservation.name is some(job) and @is_parked(job))
 }
 
@@ -642,6 +649,7 @@ pub spec fn Ledger.has_pending_of(self, other: Ledger, without: Int) -> Bool {
   0 <= without < other.pending.size
     and identical(@pending, other.pending[..without] + other.pending[without + 1..])
     and @pending_names == other.pending_names[..without] + other.pending_names[without + 1..]
+    and @pending_ids == other.pending_ids[..without] + other.pending_ids[without + 1..]
 }
 
 // Whether the two differ at most in what's pending.
@@ -661,6 +669,7 @@ internal spec fn Ledger.looks_like(self, other: Ledger) -> Bool {
     and @delta == other.delta
     and @pending == other.pending
     and @pending_names == other.pending_names
+    and @pending_ids == other.pending_ids
     and identical(@parked_names, other.parked_names)
     and @approved == other.approved
 }

@@ -31,6 +31,26 @@ pub fn reserve_then_commit(edit ledger: Ledger, release: Release) {
   ledger.commit(ledger.reserve(release))
 }
 
+// Finishing a job leaves those reserved after it in order, even if they're equal to it.
+pub fn finish_first_of_three(
+  edit ledger: Ledger,
+  first: Release,
+  second: Release,
+  third: Release,
+  commits: Bool,
+) -> (Reservation, Reservation) {
+  claim ledger.pending == old ledger.pending + [second, third]
+
+  job = granted(edit ledger, first)
+  others = (granted(edit ledger, second), granted(edit ledger, third))
+  if commits { ledger.commit(take job) } else { ledger.cancel(take job) }
+  others
+}
+
+fn granted(edit ledger: Ledger, release: Release) -> Reservation {
+  ledger.reserve(release) catch _ { panic("the law is about releases that fit") }
+}
+
 // Giving the planned count is the same as committing. A ledger can't be copied, so this takes
 // twins.
 pub fn planned_count(
