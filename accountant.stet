@@ -102,12 +102,43 @@ pub fn tightest(releases: [Release], delta: Delta) -> F64 {
   if releases.is_empty() { 0.0 } else { search(releases, delta).value }
 }
 
+// Returns the epsilon that each release has alone. Equal releases share one search.
+pub fn epsilons_of(releases: [Release], delta: Delta) -> List<Epsilon> {
+  claim result.size == releases.size
+  claim every at in 0..releases.size { identical(result[at], tightest([releases[at]], delta)) }
+
+  var epsilons = List<Epsilon>(), first_at = Map<(u64, u64, Int), Int>()
+  for at, release in releases {
+    invariant epsilons.size == at
+    invariant every i in 0..at { identical(epsilons[i], tightest([releases[i]], delta)) }
+    invariant every key, i in first_at { 0 <= i < at and key == settings_of(releases[i]) }
+
+    if first_at.get(settings_of(release)) is some(first) {
+      epsilons.push(epsilons[first])
+    } else {
+      first_at[settings_of(release)] = at
+      epsilons.push(tightest([release], delta))
+    }
+  }
+
+  epsilons
+}
+
+fn settings_of(release: Release) -> (u64, u64, Int) {
+  (release.rate.bits(), release.noise.bits(), release.steps)
+}
+
 // Returns the sum of the epsilons that the releases have when each is taken alone.
 pub fn plain_sum(releases: [Release], delta: Delta) -> Epsilon {
   claim identical(result, sum_of_epsilons(releases, delta))
 
+  // Multiplying a repeated epsilon would change the last digits, which restoring checks.
   var sum: Epsilon = 0.0
-  for release in releases { sum += tightest([release], delta) }
+  for at, each in epsilons_of(releases, delta) {
+    invariant identical(sum, sum_of_epsilons(releases[..at], delta))
+
+    sum += each
+  }
 
   sum
 }

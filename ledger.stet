@@ -533,6 +533,7 @@ internal fn Ledger.from_record(saved: Record, origin: Digest) -> Ledger fails Ba
   if spent < cost_of(entries, plain_sum, budget, delta) { fail :spent_too_little }
 
   unnamed = saved.pending.filter(job => job.name is none)
+  epsilons = accountant.epsilons_of(releases_of(unnamed), delta)
   for at, job in unnamed {
     invariant identical(entries, releases_of(saved.entries) + releases_of(unnamed[..at]))
     invariant identical(plain_sum, accountant.sum_of_epsilons(entries, delta))
@@ -540,9 +541,8 @@ internal fn Ledger.from_record(saved: Record, origin: Digest) -> Ledger fails Ba
     invariant at > 0 or spent >= cost_of(entries, plain_sum, budget, delta)
 
     proof accountant.sum_with_one_more(entries, job.release, delta)
-    alone: Epsilon = accountant.tightest([job.release], delta)
     entries.push(job.release)
-    plain_sum += alone
+    plain_sum += epsilons[at]
   }
 
   if not unnamed.is_empty() {
@@ -563,7 +563,7 @@ internal fn Ledger.from_record(saved: Record, origin: Digest) -> Ledger fails Ba
     pending_ids: List.filled_by(named.size, at => at),
     next_id: named.size,
     parked_names: Set.of(named.filter_map(job => job.name)),
-    pending_epsilons: named.map(job => accountant.tightest([job.release], delta)),
+    pending_epsilons: accountant.epsilons_of(releases_of(named), delta),
     spent,
     plain_sum,
     steps: entries.sum(entry => i128(entry.steps)),
