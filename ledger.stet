@@ -38,9 +38,9 @@ pub unique type Ledger {
   // The releases that were last found to fit in the budget together. By rounding, a part of them
   // may not, so `save` can need them all to show that it's within the budget.
   approved: List<Release> = [],
-  // What `approved` was before the newest reservation, so that cancelling that leaves no trace in
-  // the saved text. It's none once anything has been committed or cancelled.
-  approved_before: List<Release>? = none,
+  // How things stood before the newest reservation, so that cancelling that leaves no trace in the
+  // saved text. It's none once anything has been committed or cancelled.
+  undo: Undo? = none,
 }
   // Every step that has run or may yet run is in one list of releases that fits in the budget. This
   // doesn't rely on `spent`, which `commit` caps.
@@ -50,13 +50,13 @@ pub unique type Ledger {
     steps_in_releases(@entries, kind) + steps_in_releases(@pending, kind)
       <= steps_in_releases(@approved, kind)
   }
-  claim if @approved_before is some(before) {
-    not @pending.is_empty()
-      and (accountant.tightest(before, @delta) <= @budget
-        or accountant.sum_of_epsilons(before, @delta) <= @budget)
+  claim if @undo is some(before) {
+    0 <= before.pending_size <= @pending.size
+      and (accountant.tightest(before.approved, @delta) <= @budget
+        or accountant.sum_of_epsilons(before.approved, @delta) <= @budget)
       and every kind: Release {
-        steps_in_releases(@entries, kind) + steps_in_releases(@pending[..@pending.size - 1], kind)
-          <= steps_in_releases(before, kind)
+        steps_in_releases(@entries, kind) + steps_in_releases(@pending[..before.pending_size], kind)
+          <= steps_in_releases(before.approved, kind)
       }
   }
   claim @spent <= @budget
@@ -85,6 +85,8 @@ pub unique type Ledger {
     @spent >= old @spent and @name == old @name and @budget == old @budget and @delta == old @delta
   }
   claim every method { @origin == old @origin and @next_id >= old @next_id }
+
+data Undo { approved: List<Release>, pending_size: Int }
 
 internal type Digest = [u8; 32]
 
@@ -169,10 +171,21 @@ pub fn Ledger.needed_for(self, release: Release) -> Epsilon {
 // sum from what the ledger has kept, where `accountant.epsilon` would search again for every
 // release.
 fn Ledger.needed_with(self, releases: [Release], epsilons: [Epsilon]) -> Epsilon {
-  proved require epsilons.size == releases.size
-  proved require every i in 0..releases.size {
-    identical(epsilons[i], accountant.tightest([releases[i]], @delta))
-  }
+  proved require @are_epsilons_of(releases, epsilons)
+
+  claim result == @cost_with(releases)
+
+  plain_sum = @plain_sum_with(releases, epsilons)
+  searched: Epsilon = accountant.tightest(@entries + releases, @delta)
+  max(@spent, min(searched, plain_sum))  // As in `commit`, this only corrects rounding.
+}
+
+// Returns the plain sum of the entries and these releases, given each one's own epsilon.
+fn Ledger.plain_sum_with(self, releases: [Release], epsilons: [Epsilon]) -> Epsilon {
+  proved require @are_epsilons_of(releases, epsilons)
+
+  claim identical(result, accountant.sum_of_epsilons(@entries + releases, @delta))
+  claim result >= @plain_sum
 
   var plain_sum = @plain_sum
   for at, each in epsilons {
@@ -182,8 +195,7 @@ fn Ledger.needed_with(self, releases: [Release], epsilons: [Epsilon]) -> Epsilon
     plain_sum += each
   }
 
-  searched: Epsilon = accountant.tightest(@entries + releases, @delta)
-  max(@spent, min(searched, plain_sum))  // As in `commit`, this only corrects rounding.
+  plain_sum
 }
 
 // Sets aside room for a release. Call this before the release runs.
@@ -203,12 +215,13 @@ pub fn Ledger.reserve(edit self, release: Release) -> Reservation fails OverBudg
   }
 
   claim @has_record_of(old self) and identical(@parked_names, old @parked_names)
-  claim if succeeds { @approved_before == old @approved }
+  claim if succeeds { @can_undo_to(old self) }
   claim if succeeds {
     @could_have_given(result) and @pending_ids == old @pending_ids + [result.id]
   }
 
-  @grant(release, name: none)
+  id = @grant([release], name: none)
+  Reservation { release, name: none, id, issuer: @issuer() }
 }
 
 // Like `reserve`, for a job with a name that no entry or pending release has.
@@ -233,7 +246,7 @@ pub fn Ledger.reserve_as(edit self, name: Str, release: Release) -> Reservation
   }
 
   claim @has_record_of(old self) and identical(@parked_names, old @parked_names)
-  claim if succeeds { @approved_before == old @approved }
+  claim if succeeds { @can_undo_to(old self) }
   claim if succeeds {
     @could_have_given(result) and @pending_ids == old @pending_ids + [result.id]
   }
@@ -241,24 +254,26 @@ pub fn Ledger.reserve_as(edit self, name: Str, release: Release) -> Reservation
   job = names.given(name) else fail BadName.empty
   if @pending_names.has(job) { fail BadName.already_pending }
   if @entry_names.has(job) { fail BadName.already_committed }
-  @grant(release, name: job)
+  id = @grant([release], name: job)
+  Reservation { release, name: job, id, issuer: @issuer() }
 }
 
-fn Ledger.grant(edit self, release: Release, name: Name?) -> Reservation fails OverBudget {
-  proved require name is none or not (@entry_names.has(name) or @pending_names.has(name))
+// Makes each release a pending job, if they all fit, and returns the first one's number.
+fn Ledger.grant(edit self, releases: [Release], name: Name?) -> Int fails OverBudget {
+  proved require name is none or (releases.size == 1 and @is_free(name))
 
-  alone: Epsilon = accountant.tightest([release], @delta)
-  needed = @needed_with(@pending + [release], @pending_epsilons + [alone])
-  prove needed == @needed_for(release)
+  epsilons = accountant.epsilons_of(releases, @delta)
+  needed = @needed_with(@pending + releases, @pending_epsilons + epsilons)
   if needed > @budget { fail OverBudget { needed, budget: @budget } }
-  @approved_before = replace(edit @approved, @entries + @pending + [release])
-  @pending.push(release)
-  @pending_names.push(name)
-  @pending_epsilons.push(alone)
-  id = @next_id
-  @next_id += 1
-  @pending_ids.push(id)
-  Reservation { release, name, id, issuer: @issuer() }
+  approved = replace(edit @approved, @entries + @pending + releases)
+  @undo = Undo { approved, pending_size: @pending.size }
+  first_id = @next_id
+  @next_id += releases.size
+  @pending.extend(releases)
+  @pending_names.append(List.filled(releases.size, name))
+  @pending_ids.append(List.filled_by(releases.size, at => first_id + at))
+  @pending_epsilons.append(epsilons)
+  first_id
 }
 
 // Records a release that has run. It can't be refused, since the privacy is already spent.
@@ -276,8 +291,9 @@ pub fn Ledger.commit(edit self, take reservation: Reservation) {
 
   at = @position_of(reservation)
   Reservation { release, name, .. } = take reservation
-  alone = @remove_pending(at)
-  @add_entry(release, name, alone)
+  alone = @pending_epsilons[at]
+  @remove_pending(at, at + 1)
+  @add_entries([release], name, [alone])
 }
 
 // Like `commit`, for a job that ran this many steps. Up to the planned number always fit. A job
@@ -338,28 +354,27 @@ pub fn Ledger.commit_steps(edit self, take reservation: Reservation, steps: Int)
   }
 
   Reservation { name, .. } = take reservation
-  _ = @remove_pending(at)
-  @add_entry(ran, name, alone)
+  @remove_pending(at, at + 1)
+  @add_entries([ran], name, [alone])
   :committed
 }
 
-// `alone` is the release's own epsilon.
-fn Ledger.add_entry(edit self, release: Release, name: Name?, alone: Epsilon) {
-  proved require identical(alone, accountant.tightest([release], @delta))
-  proved require name is none or not (@entry_names.has(name) or @pending_names.has(name))
-  proved require @approved_before is none
+// This takes one search, however many releases there are.
+fn Ledger.add_entries(edit self, releases: [Release], name: Name?, epsilons: [Epsilon]) {
+  proved require @are_epsilons_of(releases, epsilons)
+  proved require name is none or (releases.size == 1 and @is_free(name))
+  proved require @undo is none
   proved require every kind: Release {
-    steps_in_releases(@entries + @pending + [release], kind) <= steps_in_releases(@approved, kind)
+    steps_in_releases(@entries + @pending + releases, kind) <= steps_in_releases(@approved, kind)
   }
 
   claim @spent
     == max(old @spent, min(accountant.tightest(@entries, @delta), min(@plain_sum, @budget)))
 
-  @entries.push(release)
-  @entry_names.push(name)
-  @steps += release.steps
-  @plain_sum += alone
-  proof accountant.sum_with_one_more(old @entries, release, @delta)
+  @plain_sum = @plain_sum_with(releases, epsilons)
+  @entries.extend(releases)
+  @entry_names.append(List.filled(releases.size, name))
+  @steps += releases.sum(release => i128(release.steps))
   @spent = max(@spent, cost_of(@entries, @plain_sum, @budget, @delta))
 }
 
@@ -380,14 +395,23 @@ pub fn Ledger.cancel(edit self, take reservation: Reservation) {
   claim @has_record_of(old self) and identical(@parked_names, old @parked_names)
   claim is_permutation(@pending + [old reservation.release], old @pending)
   claim @has_pending_of(old self, without: place)
-  claim if place == @pending.size { @approved == (old @approved_before else old @approved) }
+  claim if place == @pending.size { @has_undone(old self) }
   claim is_permutation(@pending_names + [old reservation.name], old @pending_names)
 
   at = @position_of(reservation)
   Reservation { .. } = take reservation
-  undone = @approved_before.take()
-  _ = @remove_pending(at)
-  if undone is some(before) and at == @pending.size { @approved = before }
+  @withdraw(at, at + 1)
+}
+
+// Cancels the pending jobs in that range.
+fn Ledger.withdraw(edit self, from: Int, to: Int) {
+  proved require @are_out(from, to)
+
+  undo = @undo.take()
+  @remove_pending(from, to)
+  if undo is some(before) and before.pending_size == from and from == @pending.size {
+    @approved = before.approved
+  }
 }
 
 // Gives up a named reservation, and leaves its release pending until the job is resumed.
@@ -452,16 +476,14 @@ fn Ledger.position_of(self, reservation: Reservation) -> Int {
   panic("this reservation is from another ledger")
 }
 
-// Returns the release's own epsilon.
-fn Ledger.remove_pending(edit self, at: Int) -> Epsilon {
-  proved require 0 <= at < @pending.size
-  proved require if @pending_names[at] is some(job) { not @is_parked(job) }
+fn Ledger.remove_pending(edit self, from: Int, to: Int) {
+  proved require @are_out(from, to)
 
-  @approved_before = none
-  _ = @pending.remove(at)
-  _ = @pending_names.remove(at)
-  _ = @pending_ids.remove(at)
-  @pending_epsilons.remove(at)
+  @undo = none
+  @pending.remove_range(from, to)
+  @pending_names.remove_range(from, to)
+  @pending_ids.remove_range(from, to)
+  @pending_epsilons.remove_range(from, to)
 }
 
 // Returns the ledger's record as text, for the caller to store.
@@ -631,6 +653,38 @@ pub spec fn Ledger.is_out(self, job: Name) -> Bool {
 // Returns the position of the pending job that has the reservation's number, or -1.
 pub spec fn Ledger.place_of(self, reservation: Reservation) -> Int {
   @pending_ids.find(reservation.id) else -1
+}
+
+// Whether that's a range of pending jobs, none of which is parked.
+spec fn Ledger.are_out(self, from: Int, to: Int) -> Bool {
+  0 <= from <= to <= @pending_names.size
+    and every at in from..to { not (@pending_names[at] is some(job) and @is_parked(job)) }
+}
+
+spec fn Ledger.is_free(self, name: Name?) -> Bool {
+  not (@entry_names.has(name) or @pending_names.has(name))
+}
+
+spec fn Ledger.are_epsilons_of(self, releases: [Release], epsilons: [Epsilon]) -> Bool {
+  epsilons.size == releases.size and every i in 0..releases.size {
+    identical(epsilons[i], accountant.tightest([releases[i]], @delta))
+  }
+}
+
+// Whether cancelling the jobs that the other lacks would bring back what it had approved.
+pub spec fn Ledger.can_undo_to(self, other: Ledger) -> Bool {
+  @undo is some(before)
+    and before.approved == other.approved
+    and before.pending_size == other.pending.size
+}
+
+// Whether this has the approval from before the other's newest reservation, if it lacks just that.
+pub spec fn Ledger.has_undone(self, other: Ledger) -> Bool {
+  if other.undo is some(before) and before.pending_size == @pending.size {
+    @approved == before.approved
+  } else {
+    @approved == other.approved
+  }
 }
 
 pub spec fn Ledger.has_origin(self, origin: Digest?) -> Bool { @origin == origin }

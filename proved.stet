@@ -28,7 +28,10 @@ pub fn reserve_then_commit(edit ledger: Ledger, release: Release) {
     ledger.spent == (old ledger).needed_for(release)
   }
 
+  _ = ledger.needed_for(release)  // This shows the prover that the claim's call returns.
+  spec together = ledger.entries + ledger.pending + [release]
   ledger.commit(ledger.reserve(release))
+  prove if (old ledger).pending.is_empty() { identical(ledger.entries, together) }
 }
 
 // Finishing a job leaves those reserved after it in order, even if they're equal to it.
