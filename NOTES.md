@@ -15,8 +15,9 @@
 3. What my ledger has spent never goes down.
 4. I'm never told more than the plain sum of my releases' own epsilons at the same delta, even in a
    refusal.
-5. Committing a reservation records exactly one entry. Cancelling it, or being refused one, records
-   nothing, and I can't forget to commit, cancel or park it.
+5. Committing a reservation records exactly one entry, and committing a list records one for each
+   release, in order. Cancelling either, or being refused one, records nothing, and I can't forget to
+   commit, cancel or park it.
 6. A release with no steps, or with a sampling rate outside (0, 1], is refused.
 7. My step counts add up exactly, with no overflow.
 8. I can't copy a ledger and spend its budget twice, or use a reservation twice. That stops at saved
@@ -35,7 +36,10 @@
     once.
 16. A restored ledger never takes a reservation from the ledger that saved its text, named or not,
     unless both were restored from that very same text.
-17. A reservation finishes only its own job, and leaves the other jobs in the order reserved.
+17. A reservation finishes only its own job, or its own list, and leaves the other jobs in the order
+    reserved.
+18. A list is granted whole, exactly when it fits beside the entries and the pending jobs. An empty one
+    is always granted, and changes nothing.
 
 ## Other rules
 - "Tightest" means by the conversion of Canonne, Kamath and Steinke, but never below the divergence,
@@ -51,6 +55,7 @@
 - A count from 1 up to the planned steps is never refused, however full the budget. A higher one is
   taken exactly when the budget has room for it beside the entries and the other pending jobs.
 - A reservation from the wrong ledger panics whatever the count, even one that would be refused.
+  So does an empty list.
 - A name is any non-empty text, and is compared byte for byte. An empty name for a ledger, when it's
   made or restored, means none.
 - A job's name that's empty, pending or committed is refused before the budget is looked at.
@@ -61,8 +66,8 @@
   reserved.
 - Restoring parks every named pending job, and commits the unnamed ones in the order reserved. It
   takes time in proportion to the text's length.
-- Restoring commits those with one search, so `spent` can be a last digit below what separate commits
-  give, though never below the saved one.
+- Restoring commits those with one search, as `commit_all` does a list. So `spent` can be a last digit
+  below what separate commits give, though never below what it was.
 - Where rounding leaves a full ledger's releases over its budget, the text also lists the releases
   that were granted together, even one that was cancelled or cut short. Restoring has no tolerance:
   those have to fit, and to have at least the jobs' steps at each rate and noise multiplier.

@@ -42,6 +42,8 @@ demo/main.stet also handles a crashed job and a refusal. Run it with `stet run d
 | `ledger.park(take reservation)` | Leaves a named job pending, with no reservation out. |
 | `ledger.parked()` | Returns the parked jobs' names, in the order reserved. |
 | `ledger.resume(name)` | Returns a parked job's reservation, or fails with `NotParked`. |
+| `ledger.reserve_all(releases)` | Returns a `ListReservation` for the whole list, or fails with `OverBudget`. |
+| `ledger.commit_all(take list)`, `.cancel_all(take list)` | Records each of the list's releases, or gives all their room back. |
 | `ledger.save()` | Returns the ledger's record as text. |
 | `Ledger.restore(text, name)` | Returns the ledger that saved the text, or fails with `BadRecord`, which says why. Leave the name out if it has none. |
 | `ledger.needed_for(release)` | Returns the epsilon that `reserve` would compare with the budget. |
@@ -49,6 +51,7 @@ demo/main.stet also handles a crashed job and a refusal. Run it with `stet run d
 | `ledger.entries`, `.pending`, `.steps`, `.plain_sum`, `.budget`, `.name` | The rest of the record, to read only. |
 | `ledger.entry_names`, `.pending_names` | The job's name, or none, at each position of `entries` and `pending`. |
 | `reservation.release`, `.name` | What was reserved, and for which job. |
+| `list.releases` | What was reserved in one go. |
 | `renyi.epsilon(releases, delta)` | Returns the epsilon of any list of releases, such as `ledger.entries` at another delta. |
 | `renyi.plain_sum(releases, delta)` | Returns the sum of their own epsilons. |
 | `renyi.divergence(releases, order)` | Returns their total Rényi curve at one order. |
@@ -71,6 +74,23 @@ total, and the known guarantee for such settings needs one that's fixed in advan
 Reserving and committing a release takes about 0.2 ms, plus about 0.1 ms for each different rate and
 noise multiplier in the ledger, and 0.05 ms for each thousand entries. Restoring takes about 0.25 ms
 for each release.
+
+## A list of releases in one go
+If the noise or the rate changes at each step, each step is its own release. Reserve them together.
+These 2,000 take about half a second that way, and minutes one by one.
+
+```stet
+fn train_on_schedule(edit ledger: Ledger) {
+  schedule = List.filled_by(2000, at => Release(0.005, noise: 2.0 - F64(at) / 2000.0, steps: 1))
+  list = ledger.reserve_all(schedule)
+  train()
+  ledger.commit_all(take list)  // In a new ledger, `spent` is now 1.06.
+}
+```
+
+The list is granted whole or not at all, and an empty one is always granted. Each release is a
+pending job with no name, and then an entry, in the list's order. So a restore commits a list that
+was pending. A list takes no name or count, and can't be parked.
 
 ## Across restarts
 The package touches no files, so you store the text. **Store it after reserving and before the job
@@ -234,6 +254,15 @@ true guarantee.** Epsilons come from a numerical search for the best order, whic
 - Cancelling changes no entry or total.
 - A refused reservation changes nothing, and neither does reserving and then cancelling.
 
+**Lists**
+- A list is granted exactly when it's empty, or its epsilon together with the entries and the pending
+  jobs is within the budget. A refusal gives that number.
+- Its releases become pending jobs with no name, in order. Committing appends exactly those as
+  entries, and cancelling changes no entry or total. Both remove just the list's own jobs, and leave
+  the others in order.
+- A refused list changes nothing. Nor does an empty one, or reserving a list and then cancelling it.
+- A ledger only takes a list that has its own mark, as described next, and whose jobs are pending there.
+
 **Names and parking**
 - No two entries or pending jobs have the same name. A name is refused exactly when it's empty or in
   use, whatever the budget.
@@ -254,7 +283,7 @@ so is that `restore` accepts the right ledger name.
   from then on. It knows nothing of what was spent after that text was saved.
 
 ## What the compiler refuses
-Your program can't forget, reuse or make up a reservation, ignore a refused count, copy a ledger,
+Your program can't forget, reuse or make up a reservation or a list, ignore a refused count, copy a ledger,
 write to its fields, or get a release that wasn't validated. test/misuse.sh tries each of those. A
 panic can still lose a reservation, which then holds its room until a restore parks or commits it.
 Nothing stops a program from starting or restoring a second ledger for the same data. Nor does
@@ -273,8 +302,8 @@ search ends and finds the best order, and so that the epsilon is a true guarante
   mixes of two to four releases of up to about 300 steps each, and a few runs of up to 14,063 steps.
   Longer runs and extreme settings have only the comparisons above.
 - **The ledger** is compared with plain lists, and is shared by jobs that run at once. That
-  `commit`, `commit_steps`, `cancel` and `park` don't panic at a reservation of the ledger's own that
-  they should take is only tested, and so is the order of `parked()`.
+  finishing or parking doesn't panic at a reservation or a list of the ledger's own that it should
+  take is only tested, and so is the order of `parked()`.
 - **Storing** as shown above is simulated with up to five tasks, under slow and failing disks, cancels
   and panics. The file has to hold every launched job at each moment, and after a power failure.
   test/storing.sh runs the example 200 times on a real disk.
@@ -284,5 +313,5 @@ search ends and finds the best order, and so that the epsilon is a true guarante
 
 ## What's checked at run time
 Each of these would be a panic: an epsilon that's negative or a NaN, a budget, a delta or an order
-that's out of range, parking an unnamed reservation, and giving a reservation to a ledger that has
-another mark, or doesn't have that job and release out.
+that's out of range, parking an unnamed reservation, and giving a reservation or a list to a ledger
+that has another mark, or doesn't have those jobs and releases out.

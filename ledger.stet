@@ -1,5 +1,7 @@
 // A record of releases, kept within a budget.
 
+part lists
+
 import json
 import sha256
 import ./accountant { Delta, Epsilon }
@@ -281,7 +283,7 @@ pub fn Ledger.commit(edit self, take reservation: Reservation) {
   spec place = (old self).place_of(old reservation)
 
   claim (old self).could_have_given(old reservation)
-  claim @has_pending_of(old self, without: place) and @approved == old @approved
+  claim @has_pending_of(old self, without: place, count: 1) and @approved == old @approved
   claim identical(@entries, old @entries + [old reservation.release])
   claim is_permutation(@pending + [old reservation.release], old @pending)
   claim @entry_names == old @entry_names + [old reservation.name]
@@ -329,7 +331,7 @@ pub fn Ledger.commit_steps(edit self, take reservation: Reservation, steps: Int)
       and @entry_names == old @entry_names + [old reservation.name]
   }
 
-  claim if result is :committed { @has_pending_of(old self, without: place) }
+  claim if result is :committed { @has_pending_of(old self, without: place, count: 1) }
   claim if steps <= reserved.steps { @approved == old @approved }
   claim identical(@parked_names, old @parked_names)
   claim @spent <= max(old @spent, accountant.tightest(@entries, @delta))
@@ -394,7 +396,7 @@ pub fn Ledger.cancel(edit self, take reservation: Reservation) {
   claim (old self).could_have_given(old reservation)
   claim @has_record_of(old self) and identical(@parked_names, old @parked_names)
   claim is_permutation(@pending + [old reservation.release], old @pending)
-  claim @has_pending_of(old self, without: place)
+  claim @has_pending_of(old self, without: place, count: 1)
   claim if place == @pending.size { @has_undone(old self) }
   claim is_permutation(@pending_names + [old reservation.name], old @pending_names)
 
@@ -698,12 +700,12 @@ pub spec fn Ledger.could_have_given(self, reservation: Reservation) -> Bool {
     and not (reservation.name is some(job) and @is_parked(job))
 }
 
-// Whether the pending jobs are the other's, in the same order, but for the one at that position.
-pub spec fn Ledger.has_pending_of(self, other: Ledger, without: Int) -> Bool {
-  0 <= without < other.pending.size
-    and identical(@pending, other.pending[..without] + other.pending[without + 1..])
-    and @pending_names == other.pending_names[..without] + other.pending_names[without + 1..]
-    and @pending_ids == other.pending_ids[..without] + other.pending_ids[without + 1..]
+// Whether the pending jobs are the other's, in the same order, but for `count` from that position.
+pub spec fn Ledger.has_pending_of(self, other: Ledger, without: Int, count: Int) -> Bool {
+  0 <= without <= without + count <= other.pending.size
+    and identical(@pending, other.pending[..without] + other.pending[without + count..])
+    and @pending_names == other.pending_names[..without] + other.pending_names[without + count..]
+    and @pending_ids == other.pending_ids[..without] + other.pending_ids[without + count..]
 }
 
 // Whether the two differ at most in what's pending.

@@ -22,6 +22,13 @@ pub fn reserve_as_then_cancel(edit ledger: Ledger, name: Str, release: Release) 
   ledger.cancel(ledger.reserve_as(name, release))
 }
 
+// The same holds of a list.
+pub fn reserve_all_then_cancel(edit ledger: Ledger, releases: [Release]) {
+  claim ledger.looks_like(old ledger)
+
+  ledger.cancel_all(ledger.reserve_all(releases))
+}
+
 // With nothing else pending, a release takes `spent` to exactly what `needed_for` said beforehand.
 pub fn reserve_then_commit(edit ledger: Ledger, release: Release) {
   claim if succeeds and (old ledger).pending.is_empty() {

@@ -18,6 +18,7 @@ pub type Release = release.Release
 pub type InvalidRelease = release.InvalidRelease
 pub type Ledger = ledger.Ledger
 pub type Reservation = ledger.Reservation
+pub type ListReservation = ledger.ListReservation
 pub type OverBudget = ledger.OverBudget
 pub type BadName = ledger.BadName
 pub type CountOutcome = ledger.CountOutcome

@@ -76,6 +76,21 @@ refused private-field 'ledger.commit(renyi.Reservation { release })'
 refused private-field "var $reserve" 'reservation.release = release' "$commit"
 refused private-field "var $reserve" 'reservation.name = none' "$commit"
 
+# Nor can a list be forgotten, finished twice, made up or changed. It can't be parked either.
+reserve_all='list = ledger.reserve_all([release, release])'
+commit_all='ledger.commit_all(take list)'
+accepted "$reserve_all" "if Env.args().is_empty() { $commit_all } else { ledger.cancel_all(take list) }"
+refused not-finished '_ = ledger.reserve_all([release])'
+refused not-finished '_ = ledger.reserve_all([])'
+refused not-finished "$reserve_all" "if Env.args().is_empty() { $commit_all }"
+refused not-yours 'renyi.ListReservation { .. } = ledger.reserve_all([release])'
+refused use-after-move "$reserve_all" 'ledger.commit_all(list)' "$commit_all"
+refused use-after-move "$reserve_all" 'ledger.cancel_all(list)' "$commit_all"
+refused unmet-trait "$reserve_all" 'ledger.cancel_all(copy list)' "$commit_all"
+refused private-field 'ledger.commit_all(renyi.ListReservation { releases: [release] })'
+refused private-field "var $reserve_all" 'list.releases.clear()' "$commit_all"
+refused type-mismatch "$reserve_all" 'ledger.park(take list)'
+
 # A ledger can be moved, but a copy could spend the budget again.
 spend='ledger.commit(ledger.reserve(release))'
 spend_other='other.commit(other.reserve(release))'

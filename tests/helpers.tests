@@ -1,7 +1,7 @@
 // What the tests of names, parking and restarts share.
 
 import codec
-import renyi { BadCount, Ledger, Release, Reservation }
+import renyi { BadCount, Ledger, ListReservation, Release, Reservation }
 import runtime
 import sha256
 import sim
@@ -23,6 +23,10 @@ pub fn reserved(edit ledger: Ledger, name: Str?, release: Release = training()) 
   }) catch _ {
     panic("it was refused")
   }
+}
+
+pub fn reserved_all(edit ledger: Ledger, releases: [Release]) -> ListReservation {
+  ledger.reserve_all(releases) catch _ { panic("it was refused") }
 }
 
 pub fn record_as(edit ledger: Ledger, name: Str, release: Release) {

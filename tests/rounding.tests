@@ -3,7 +3,9 @@
 import random
 import renyi { Ledger, Release }
 import ../samples { spread }
-import ./helpers { commit_counted, expect_same, finish, forged, record_as, reserved, restarted }
+import ./helpers {
+  commit_counted, expect_same, finish, forged, record_as, reserved, reserved_all, restarted,
+}
 
 const delta = 1.3179527865725364e-06
 
@@ -60,6 +62,18 @@ test "reserving and then cancelling leaves even that ledger's text as it was" {
     ledger.cancel(ledger.reserve(tiny()))
     expect ledger.save() == before
   }
+}
+
+test "so does cancelling a list, and an empty one is granted though the entry is over the budget" {
+  var ledger = full_ledger()
+  before = ledger.save()
+  list = ledger.reserve_all([tiny(), Release(1e-12, 10.0, 1) catch _ { panic("it's valid") }])
+  ledger.commit_all(reserved_all(edit ledger, []))
+  ledger.cancel_all(reserved_all(edit ledger, []))
+  ledger.cancel_all(take list)
+  expect ledger.save() == before
+  ledger.commit_all(ledger.reserve_all([]))
+  expect ledger.save() == before
 }
 
 test "a text can't excuse its releases with others that are over the budget, or leave them out" {

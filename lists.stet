@@ -1,0 +1,110 @@
+// Reserves and finishes a list of releases in one go, with one search for the whole list.
+
+part of ledger
+
+// Holds a list's share of the budget. Every path has to pass it to `commit_all` or `cancel_all`, on
+// the ledger that it came from.
+pub unique type ListReservation {
+  pub readonly releases: List<Release>,
+  // The releases' jobs are numbered from here on.
+  first_id: Int,
+  issuer: Issuer,
+} must finish
+
+// Sets aside room for all the releases or for none. Each is a pending job with no name.
+pub fn Ledger.reserve_all(edit self, releases: [Release]) -> ListReservation fails OverBudget {
+  spec needed = (old self).cost_with(old @pending + releases)
+
+  claim succeeds == (releases.is_empty() or needed <= @budget)
+  claim if fails or releases.is_empty() { identical(self, old self) }
+  claim if fails OverBudget(refusal) { refusal.needed == needed and refusal.budget == @budget }
+  claim if succeeds {
+    identical(result.releases, releases)
+      and identical(@pending, old @pending + releases)
+      and @pending_names == old @pending_names + List.filled(releases.size, none)
+      and @pending_ids == old @pending_ids + result.ids()
+      and @has_list(result, at: old @pending.size)
+  }
+
+  claim @has_record_of(old self) and identical(@parked_names, old @parked_names)
+  claim if succeeds and not releases.is_empty() { @can_undo_to(old self) }
+
+  // An empty list isn't checked, since rounding can leave a full ledger's releases over its budget.
+  first_id = if releases.is_empty() { @next_id } else { @grant(releases, name: none) }
+  ListReservation { releases, first_id, issuer: @issuer() }
+}
+
+// Records each release of a list that has run, in the list's order. It can't be refused.
+pub fn Ledger.commit_all(edit self, take list: ListReservation) {
+  spec releases = old list.releases
+  spec place = (old self).place_of_list(old list)
+
+  claim (old self).has_list(old list, at: place)
+  claim @has_pending_of(old self, without: place, count: releases.size)
+  claim identical(@entries, old @entries + releases)
+  claim @entry_names == old @entry_names + List.filled(releases.size, none)
+  claim @approved == old @approved and identical(@parked_names, old @parked_names)
+  claim @spent <= max(old @spent, accountant.tightest(@entries, @delta))
+  claim if releases.is_empty() { identical(self, old self) }
+
+  (from, to) = @range_of(list)
+  ListReservation { .. } = take list
+  if from == to { return }
+  (ran, epsilons) = (copy @pending[from..to], copy @pending_epsilons[from..to])
+  @remove_pending(from, to)
+  @add_entries(ran, name: none, epsilons)
+}
+
+// Gives back the room of a list that published nothing.
+pub fn Ledger.cancel_all(edit self, take list: ListReservation) {
+  spec count = old list.releases.size
+  spec place = (old self).place_of_list(old list)
+
+  claim (old self).has_list(old list, at: place)
+  claim @has_pending_of(old self, without: place, count)
+  claim @has_record_of(old self) and identical(@parked_names, old @parked_names)
+  claim if count > 0 and place == @pending.size { @has_undone(old self) }
+  claim if count == 0 { identical(self, old self) }
+
+  (from, to) = @range_of(list)
+  ListReservation { .. } = take list
+  if from < to { @withdraw(from, to) }
+}
+
+// Returns where the list's jobs start and end among the pending ones. Nothing comes between them,
+// since they were reserved together.
+fn Ledger.range_of(self, list: ListReservation) -> (Int, Int) {
+  claim result.0 == @place_of_list(list) and result.1 == result.0 + list.releases.size
+  claim @has_list(list, at: result.0)
+
+  from = @pending_ids.find(list.first_id) else @pending.size
+  to = from + list.releases.size
+  if list.issuer == @issuer()
+      and to <= @pending.size
+      and @pending_ids[from..to] == list.ids()
+      and @pending[from..to] == list.releases
+      and @pending_names[from..to].all(name => name is none) {
+    return (from, to)
+  }
+
+  panic("this reservation is from another ledger")
+}
+
+fn ListReservation.ids(self) -> List<Int> { List.filled_by(@releases.size, at => @first_id + at) }
+
+// Returns the position of the pending job that has the list's first number, or else the end.
+pub spec fn Ledger.place_of_list(self, list: ListReservation) -> Int {
+  @pending_ids.find(list.first_id) else @pending.size
+}
+
+// Whether the list is from a ledger of this name and origin, and its jobs are pending from there
+// on.
+pub spec fn Ledger.has_list(self, list: ListReservation, at: Int) -> Bool {
+  list.issuer == Issuer { name: @name, origin: @origin }
+    and 0 <= at <= @pending.size - list.releases.size
+    and every i in 0..list.releases.size {
+      @pending_ids.get(at + i) == list.first_id + i
+        and @pending[at + i] == list.releases[i]
+        and @pending_names.get(at + i) == some(none)
+    }
+}
