@@ -87,6 +87,10 @@ pub fn finish(edit ledger: Ledger, take reservation: Reservation, ending: Ending
   }
 }
 
+pub fn finish_all(edit ledger: Ledger, take list: ListReservation, commits: Bool) {
+  if commits { ledger.commit_all(take list) } else { ledger.cancel_all(take list) }
+}
+
 // Returns the message that the work panics with, or none if it returns.
 pub fn panic_of(work: fn()) -> Text? {
   sim.allow_panics(1)

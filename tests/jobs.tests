@@ -12,6 +12,9 @@ shared port Shared = Ledger {
   reserve_as,
   park,
   resume,
+  reserve_all,
+  commit_all,
+  cancel_all,
 }
 
 // Returns whether the job published its release.
@@ -82,4 +85,24 @@ test "of the jobs that run over at once, only one gets the last of the room"
   })
 
   expect Shared.needed_for(release) == renyi.epsilon([Release(0.01, 4.0, 42_000)], 1e-5)
+}
+
+// Returns whether the job published its list.
+fn run_list(releases: [Release], works: Bool) -> Bool {
+  list = Shared.reserve_all(releases) catch _ { return false }
+  _ = tasks.sleep(1h)
+  if works { Shared.commit_all(take list) } else { Shared.cancel_all(take list) }
+  works
+}
+
+test "lists that are reserved at once are each granted whole or not at all"
+    with Shared = Ledger(2.0, 1e-5) {
+  half = Release(0.01, 4.0, 5000)  // Six of these fit.
+  simulate(only: [], () => {
+    expect tasks.map_index(3, _ => run_list([half, half], works: false)).all(done => not done)
+    expect tasks.map_index(3, _ => run_list(List.filled(4, half), works: true)).count(done => done)
+      == 1
+  })
+
+  expect Shared.needed_for(half) == renyi.epsilon(List.filled(5, half), 1e-5)
 }

@@ -1,7 +1,9 @@
 // Reserves and finishes short lists in one go. test/schedule.stet has the long ones.
 
-import renyi { Ledger, ListReservation, OverBudget, Release }
-import ./helpers { delta, expect_same, panic_of, reserved, reserved_all, restarted, training }
+import renyi { Ledger, OverBudget, Release }
+import ./helpers {
+  delta, expect_same, finish_all, panic_of, reserved, reserved_all, restarted, training,
+}
 
 fn schedule(size: Int) -> List<Release> {
   List.filled_by(size, at => Release(0.005, 2.0 - F64(at) / F64(size), 1)) catch _ {
@@ -11,10 +13,6 @@ fn schedule(size: Int) -> List<Release> {
 
 fn record_all(edit ledger: Ledger, releases: [Release]) {
   ledger.commit_all(ledger.reserve_all(releases))
-}
-
-fn finish_all(edit ledger: Ledger, take list: ListReservation, commits: Bool) {
-  if commits { ledger.commit_all(take list) } else { ledger.cancel_all(take list) }
 }
 
 test "a list is recorded as its releases would be one by one" {

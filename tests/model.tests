@@ -1,7 +1,7 @@
 // Runs generated calls on a ledger and on two plain lists, and compares them after each one.
 
-import renyi { BadCount, Ledger, Name, OverBudget, Release, Reservation }
-import ./helpers { Ending, commit_counted, finish, refuse_count }
+import renyi { BadCount, Ledger, ListReservation, Name, OverBudget, Release, Reservation }
+import ./helpers { Ending, commit_counted, finish, finish_all, refuse_count }
 
 // With so few kinds, equal releases are often pending at once.
 table Kind       | rate: F64 | noise: F64 | steps: Int {
@@ -78,11 +78,23 @@ table Run    | factor: Int | extra: Int {
   far_over   | 100         | 0
 }
 
-type Step = reserve(Label, Kind) | finish(u8, Ending) | count(u8, Run) | resume(Label) | restart
+type Kinds = List<Kind> where it.size <= 3
+
+type Step =
+  | reserve(Label, Kind)
+  | finish(u8, Ending)
+  | count(u8, Run)
+  | resume(Label)
+  | reserve_all(Kinds)
+  | finish_all(u8, Bool)
+  | restart
+
 type Steps = List<Step> where it.size <= 24
 
-data Job { name: Name?, release: Release, is_parked: Bool = false }
-type Model { entries: List<Job> = [], pending: List<Job> = [] }
+data Job { name: Name?, release: Release, is_parked: Bool = false, list: Int? = none }
+
+// Each list is known by the number of the step that reserved it. `lists` has the unfinished ones.
+type Model { entries: List<Job> = [], pending: List<Job> = [], lists: List<Int> = [] }
 
 // Returns whether it was granted.
 fn Model.reserve(edit self, name: Str?, release: Release) -> Bool {
@@ -93,9 +105,26 @@ fn Model.reserve(edit self, name: Str?, release: Release) -> Bool {
   true
 }
 
-// Returns the positions of the pending jobs that have a reservation out.
+// Returns whether it was granted.
+fn Model.reserve_all(edit self, releases: [Release], list: Int) -> Bool {
+  held = (@entries + @pending).map(job => job.release)
+  if not releases.is_empty() and renyi.epsilon(held + releases, delta) > budget { return false }
+  @pending += releases.map(release => Job { name: none, release, list })
+  @lists.push(list)
+  true
+}
+
+fn Model.finish_all(edit self, place: Int, commits: Bool) {
+  list = @lists.remove(place)
+  if commits { @entries += @pending.filter(job => job.list == list) }
+  @pending.retain(job => job.list != list)
+}
+
+// Returns the positions of the pending jobs that have their own reservation out.
 fn Model.out(self) -> List<Int> {
-  List.filled_by(@pending.size, at => at).filter(at => not @pending[at].is_parked)
+  List
+    .filled_by(@pending.size, at => at)
+    .filter(at => not @pending[at].is_parked and @pending[at].list is none)
 }
 
 fn Model.finish(edit self, at: Int, ending: Ending) {
@@ -131,6 +160,7 @@ fn Model.restart(edit self) {
   @entries += @pending.filter(job => job.name is none)
   @pending.retain(job => job.name is not none)
   for edit job in @pending { job.is_parked = true }
+  @lists.clear()
 }
 
 fn Model.expect_to_match(self, ledger: Ledger) {
@@ -148,7 +178,8 @@ fn Model.expect_to_match(self, ledger: Ledger) {
 test "the ledger agrees with plain lists of jobs, across parking and restarts" (steps: Steps) {
   set_time_limit(120s)
   var ledger = Ledger(budget, delta, name: "census"), open = List<Reservation>(), model = Model {}
-  for step in steps {
+  var lists = List<ListReservation>()
+  for turn, step in steps {
     (spent_before, text_before, count) = (ledger.spent, ledger.save(), open.size)
     match step {
       :reserve(label, kind) => {
@@ -188,9 +219,23 @@ test "the ledger agrees with plain lists of jobs, across parking and restarts" (
         expect release == if open.size > count { some(open[place].release) } else { none }
         expect ledger.save() == text_before
       }
+      :reserve_all(kinds) => {
+        releases = kinds.map(kind => Release(kind.rate, kind.noise, kind.steps)) catch _ {
+          panic("they're valid")
+        }
+
+        lists.push(ledger.reserve_all(releases)) catch _ { expect ledger.save() == text_before }
+        expect (lists.size > model.lists.size) == model.reserve_all(releases, list: turn)
+      }
+      :finish_all(number, commits) => if not lists.is_empty() {
+        place = Int(number) % lists.size
+        model.finish_all(place, commits)
+        finish_all(edit ledger, lists.remove(place), commits)
+      }
       :restart => {
         // The reservations die with the program, after it has saved.
         while open.pop() is some(reservation) { ledger.cancel(take reservation) }
+        while lists.pop() is some(list) { ledger.cancel_all(take list) }
         ledger = Ledger.restore(text_before, "census") catch _ { panic("it was refused") }
         model.restart()
       }
@@ -205,4 +250,5 @@ test "the ledger agrees with plain lists of jobs, across parking and restarts" (
   }
 
   for reservation in take open { ledger.cancel(take reservation) }
+  for list in take lists { ledger.cancel_all(take list) }
 }
