@@ -71,10 +71,6 @@ independently, that the noise's standard deviation is `noise` times the L2 sensi
 releases' settings aren't chosen from earlier releases' outputs. The order is chosen afresh for each
 total, and the known guarantee for such settings needs one that's fixed in advance.
 
-Reserving and committing a release takes about 0.2 ms, plus about 0.1 ms for each different rate and
-noise multiplier in the ledger, and 0.05 ms for each thousand entries. Restoring takes about 0.25 ms
-for each release.
-
 ## A list of releases in one go
 If the noise or the rate changes at each step, each step is its own release. Reserve them together.
 These 2,000 take about half a second that way, and minutes one by one.
@@ -91,6 +87,28 @@ fn train_on_schedule(edit ledger: Ledger) {
 The list is granted whole or not at all, and an empty one is always granted. Each release is a
 pending job with no name, and then an entry, in the list's order. So a restore commits a list that
 was pending. A list takes no name or count, and can't be parked.
+
+## How long it takes
+The time goes on searches, and a search works out the curve for each different rate and noise
+multiplier that it covers. These figures are for an optimized build, on one machine. The schedule is
+the one above, and the copies are of one step with rate 0.0001 and noise 1.1.
+
+| Call | The 2,000-step schedule | 1,000,000 copies |
+|-|-|-|
+| `renyi.epsilon` | 0.3 s | 0.03 s |
+| `reserve_all` | 0.3 s | 0.2 s |
+| `commit_all` | 0.12 s | 0.15 s |
+| `save` | 0.12 s | 0.35 s |
+| `restore` | 0.45 s | 0.5 s |
+| One more `reserve` and `commit` | 0.25 s | 0.06 s |
+
+Each grows in proportion to the list, or to the ledger. It also depends on the settings: at a noise
+multiplier of 0.1, a schedule takes about eight times as long.
+
+Reserving and committing one release takes about 0.2 ms in an empty ledger, plus 0.05 to 0.3 ms for
+each different rate and noise multiplier in the ledger (1 ms at a noise of 0.1), and up to 0.06 ms for
+each thousand entries. So recording one by one takes time in proportion to the square of the count.
+A schedule of 1,000 steps takes about 100 s that way.
 
 ## Across restarts
 The package touches no files, so you store the text. **Store it after reserving and before the job
@@ -310,6 +328,8 @@ search ends and finds the best order, and so that the epsilon is a true guarante
 - **The text** is written and read back for generated records, floats and odd names. It's refused,
   with no panic, when it's cut anywhere, loses or repeats a line, or has a digit changed, and so are
   impossible ledgers with the right checksum. test/restore.stet times restoring 1,000 releases.
+- **Speed** is tested by test/schedule.stet for lists that are reserved in one go, and by
+  test/repeats.stet for long lists that repeat a few releases.
 
 ## What's checked at run time
 Each of these would be a panic: an epsilon that's negative or a NaN, a budget, a delta or an order
