@@ -1,11 +1,11 @@
 # Notes
 
 ## Open questions
-- **What if a job ran more steps than it reserved, and the budget has no room for them?** The ticket
-  only refuses a count below 1. But recording this one would break rule 2, and capping `spent` would
-  break rule 1. So it's refused too, with the epsilon that it needs, and the job is left to finish.
-  The other pending jobs count, since they were promised their room. If the extra steps' results
-  were already published, the ledger has no way to show that the budget was broken.
+- **Should a ledger that's restored, saved unchanged and restored again be told from its successor?**
+  The second is restored from the first's text, so it should refuse the first's reservations. But
+  both come from the very same text, and such ledgers needn't be told apart. They aren't, and
+  README.md says so. It would take a count of restores in the text, which would then no longer be
+  saved as it was read.
 
 ## Rules that must always hold
 1. The epsilon that I'm told is a true bound on what my releases spent, and the tightest that any
@@ -54,6 +54,7 @@
 - Reservations can be finished in any order, and entries are listed in the order of their commits.
 - A count from 1 up to the planned steps is never refused, however full the budget. A higher one is
   taken exactly when the budget has room for it beside the entries and the other pending jobs.
+  Otherwise it's refused, and the job is left to finish.
 - A reservation from the wrong ledger panics whatever the count, even one that would be refused.
   So does an empty list.
 - A name is any non-empty text, and is compared byte for byte. An empty name for a ledger, when it's
