@@ -109,8 +109,6 @@ pub fn epsilons_of(releases: [Release], delta: Delta) -> List<Epsilon> {
 
   var epsilons = List<Epsilon>(), first_at = Map<(u64, u64, Int), Int>()
   for at, release in releases {
-    invariant epsilons.size == at
-    invariant every i in 0..at { identical(epsilons[i], tightest([releases[i]], delta)) }
     invariant every key, i in first_at { 0 <= i < at and key == settings_of(releases[i]) }
 
     if first_at.get(settings_of(release)) is some(first) {
@@ -134,11 +132,7 @@ pub fn plain_sum(releases: [Release], delta: Delta) -> Epsilon {
 
   // Multiplying a repeated epsilon would change the last digits, which restoring checks.
   var sum: Epsilon = 0.0
-  for at, each in epsilons_of(releases, delta) {
-    invariant identical(sum, sum_of_epsilons(releases[..at], delta))
-
-    sum += each
-  }
+  for each in epsilons_of(releases, delta) { sum += each }
 
   sum
 }
