@@ -38,8 +38,8 @@
     unless both were restored from that very same text.
 17. A reservation finishes only its own job, or its own list, and leaves the other jobs in the order
     reserved.
-18. A list is granted whole, exactly when it fits beside the entries and the pending jobs. An empty one
-    is always granted, and changes nothing.
+18. A list is granted whole, exactly when it fits beside the entries and the pending jobs. An empty
+    one is always granted, and changes nothing.
 
 ## Other rules
 - "Tightest" means by the conversion of Canonne, Kamath and Steinke, but never below the divergence,
@@ -67,8 +67,8 @@
   reserved.
 - Restoring parks every named pending job, and commits the unnamed ones in the order reserved. It
   takes time in proportion to the text's length.
-- Restoring commits those with one search, as `commit_all` does a list. So `spent` can be a last digit
-  below what separate commits give, though never below what it was.
+- Restoring commits those with one search, as `commit_all` does a list. So `spent` can be a last
+  digit below what separate commits give, though never below what it was.
 - Where rounding leaves a full ledger's releases over its budget, the text also lists the releases
   that were granted together, even one that was cancelled or cut short. Restoring has no tolerance:
   those have to fit, and to have at least the jobs' steps at each rate and noise multiplier.

@@ -279,7 +279,7 @@ true guarantee.** Epsilons come from a numerical search for the best order, whic
   entries, and cancelling changes no entry or total. Both remove just the list's own jobs, and leave
   the others in order.
 - A refused list changes nothing. Nor does an empty one, or reserving a list and then cancelling it.
-- A ledger only takes a list that has its own mark, as described next, and whose jobs are pending there.
+- A ledger only takes a list that has its own mark (see below), and whose jobs are pending there.
 
 **Names and parking**
 - No two entries or pending jobs have the same name. A name is refused exactly when it's empty or in
@@ -301,12 +301,12 @@ so is that `restore` accepts the right ledger name.
   from then on. It knows nothing of what was spent after that text was saved.
 
 ## What the compiler refuses
-Your program can't forget, reuse or make up a reservation or a list, ignore a refused count, copy a ledger,
-write to its fields, or get a release that wasn't validated. test/misuse.sh tries each of those. A
-panic can still lose a reservation, which then holds its room until a restore parks or commits it.
-Nothing stops a program from starting or restoring a second ledger for the same data. Nor does
-anything stop it from swapping the reservations of equal jobs between two new ledgers that have the
-same name, or none, or between two that were restored from the same text.
+Your program can't forget, reuse or make up a reservation or a list, ignore a refused count, copy a
+ledger, write to its fields, or get a release that wasn't validated. test/misuse.sh tries each of
+those. A panic can still lose a reservation, which then holds its room until a restore parks or
+commits it. Nothing stops a program from starting or restoring a second ledger for the same data. It
+may also get away with swapping the reservations of equal jobs or lists between two new ledgers that
+have the same name, or none, or between two that were restored from the same text.
 
 ## What's only tested
 The numbers themselves aren't proved: that the curve and the conversion formula are right, that the

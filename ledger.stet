@@ -72,7 +72,7 @@ pub unique type Ledger {
   // Nothing that was committed is left out of the reported epsilon.
   claim @spent >= min(accountant.tightest(@entries, @delta), min(@plain_sum, @budget))
   claim @entry_names.size == @entries.size and @pending_names.size == @pending.size
-  // The pending jobs are in the order reserved, and no number is given out twice.
+  // The pending jobs are in the order reserved, and no two have the same number.
   claim @pending_ids.size == @pending.size
   claim every later in 0..@pending_ids.size {
     @pending_ids[later] < @next_id
