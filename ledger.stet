@@ -2,11 +2,11 @@
 
 part lists
 
-import json
 import sha256
 import ./accountant { Delta, Epsilon }
 import ./names { Name, uses_of }
 import ./record { BadRecord, Job, Record, names_of, releases_of }
+import ./refusals { BadCount, BadName, NotParked, OverBudget }
 import ./release { Release, is_part_of, steps_in_releases }
 
 // The entries together are (spent, delta)-private. A ledger can't be copied, since each copy could
@@ -108,46 +108,8 @@ pub unique type Reservation {
   issuer: Issuer,
 } must finish
 
-// `needed` is the epsilon of the entries, the pending releases and the refused one together.
-pub data OverBudget { needed: Epsilon, budget: Epsilon }
-
-pub OverBudget is Shown {
-  fn text(self) -> Text {
-    "the release would take epsilon to {@needed}, over the budget of {@budget}"
-  }
-}
-
-pub type BadName = empty | already_pending | already_committed
-
-pub BadName is Shown {
-  fn text(self) -> Text {
-    match self {
-      :empty => "a job's name can't be empty"
-      :already_pending => "a job of that name is already pending"
-      :already_committed => "a job of that name is already committed"
-    }
-  }
-}
-
-pub type BadCount = below_one | over_budget(OverBudget)
-
-pub BadCount is Shown {
-  fn text(self) -> Text {
-    match self {
-      :below_one => "a count must be at least 1, so cancel a job that ran no steps"
-      :over_budget(refusal) => "the job ran more steps than it reserved, and {refusal}"
-    }
-  }
-}
-
 // A refusal gives the reservation back, which a failure couldn't do, so this has to be matched.
 pub unique type CountOutcome = committed | refused(Reservation, BadCount)
-
-pub data NotParked { name: Text }
-
-pub NotParked is Shown {
-  fn text(self) -> Text { "no job named {json.quote(@name)} is parked" }
-}
 
 pub fn Ledger.new(budget: Epsilon, delta: Delta, name: Str? = none) -> Ledger {
   claim result.name == names.given(name) and result.has_origin(none)

@@ -12,6 +12,7 @@ import ./accountant
 import ./ledger
 import ./names
 import ./record
+import ./refusals
 import ./release
 
 pub type Release = release.Release
@@ -19,11 +20,11 @@ pub type InvalidRelease = release.InvalidRelease
 pub type Ledger = ledger.Ledger
 pub type Reservation = ledger.Reservation
 pub type ListReservation = ledger.ListReservation
-pub type OverBudget = ledger.OverBudget
-pub type BadName = ledger.BadName
+pub type OverBudget = refusals.OverBudget
+pub type BadName = refusals.BadName
 pub type CountOutcome = ledger.CountOutcome
-pub type BadCount = ledger.BadCount
-pub type NotParked = ledger.NotParked
+pub type BadCount = refusals.BadCount
+pub type NotParked = refusals.NotParked
 pub type BadRecord = record.BadRecord
 pub type Name = names.Name
 pub type Epsilon = accountant.Epsilon
