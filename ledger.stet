@@ -1,6 +1,6 @@
 // A record of releases, kept within a budget.
 
-part lists
+part ledger/saving, ledger/lists
 
 import sha256
 import ./accountant { Delta, Epsilon }
@@ -448,122 +448,6 @@ fn Ledger.remove_pending(edit self, from: Int, to: Int) {
   @pending_names.remove_range(from, to)
   @pending_ids.remove_range(from, to)
   @pending_epsilons.remove_range(from, to)
-}
-
-// Returns the ledger's record as text, for the caller to store.
-pub fn Ledger.save(self) -> Text { record.write(@to_record()) }
-
-internal fn Ledger.to_record(self) -> Record {
-  claim is_possible(result)
-  claim result.name == @name
-    and result.budget == @budget
-    and result.delta == @delta
-    and result.spent == @spent
-  claim identical(releases_of(result.entries), @entries)
-    and names_of(result.entries) == @entry_names
-  claim identical(releases_of(result.pending), @pending)
-    and names_of(result.pending) == @pending_names
-
-  (entries, pending) = (jobs_of(@entry_names, @entries), jobs_of(@pending_names, @pending))
-  held = @entries + @pending
-  prove identical(entries.map(job => job.release) + pending.map(job => job.release), held)
-  prove held.is_empty() or steps_in_releases(@approved, held[0]) > 0
-  proof record.count_names(entries, pending)
-  Record {
-    name: @name,
-    budget: @budget,
-    delta: @delta,
-    spent: @spent,
-    entries,
-    pending,
-    approved: if fits(held, @budget, @delta) { [] } else { @approved },
-  }
-}
-
-fn jobs_of(job_names: [Name?], releases: [Release]) -> List<Job> {
-  proved require job_names.size == releases.size
-
-  claim identical(releases_of(result), releases) and names_of(result) == job_names
-
-  List.filled_by(releases.size, at => Job { name: job_names[at], release: releases[at] })
-}
-
-// Returns the ledger that saved the text, which has to have this name. Each named job that was
-// pending is parked. An unnamed one may have run, and can't be asked for, so it's committed.
-pub fn Ledger.restore(text: Str, name: Str? = none) -> Ledger fails BadRecord {
-  claim if succeeds {
-    result.name == names.given(name) and result.has_origin(sha256.sha256(text))
-  }
-
-  claim if succeeds { result.is_restored_from(record.parse(text)) }
-
-  saved = record.parse(text)
-  if saved.name != names.given(name) { fail :other_ledger(saved.name) }
-  Ledger.from_record(saved, origin: sha256.sha256(text))
-}
-
-// This doesn't replay the releases, which would take a search for each over all those before it.
-internal fn Ledger.from_record(saved: Record, origin: Digest) -> Ledger fails BadRecord {
-  claim succeeds == is_possible(saved)
-  claim if succeeds { result.is_restored_from(saved) and result.has_origin(origin) }
-
-  (budget, delta) = (saved.budget, saved.delta)
-  if record.repeated_name(saved.entries + saved.pending) is some(job) { fail :repeated_name(job) }
-  held = releases_of(saved.entries + saved.pending)
-  approved = if saved.approved.is_empty() { held } else { saved.approved }
-  if not (is_part_of(held, approved) and fits(approved, budget, delta)) { fail :over_budget }
-
-  var entries = releases_of(saved.entries), spent = saved.spent
-  var plain_sum = accountant.plain_sum(entries, delta)
-  if spent > min(plain_sum, budget) { fail :spent_too_much }
-  if spent < cost_of(entries, plain_sum, budget, delta) { fail :spent_too_little }
-
-  unnamed = saved.pending.filter(job => job.name is none)
-  epsilons = accountant.epsilons_of(releases_of(unnamed), delta)
-  for at, job in unnamed {
-    invariant identical(entries, releases_of(saved.entries) + releases_of(unnamed[..at]))
-    invariant identical(plain_sum, accountant.sum_of_epsilons(entries, delta))
-      and spent <= plain_sum
-    invariant at > 0 or spent >= cost_of(entries, plain_sum, budget, delta)
-
-    proof accountant.sum_with_one_more(entries, job.release, delta)
-    entries.push(job.release)
-    plain_sum += epsilons[at]
-  }
-
-  if not unnamed.is_empty() {
-    spent = max(spent, cost_of(entries, plain_sum, budget, delta))
-  }
-
-  named = saved.pending.filter(job => job.name is not none)
-  proof record.split_by_name(saved.entries, saved.pending)
-  Ledger {
-    name: saved.name,
-    origin,
-    budget,
-    delta,
-    entries,
-    entry_names: names_of(saved.entries) + names_of(unnamed),
-    pending: releases_of(named),
-    pending_names: names_of(named),
-    pending_ids: List.filled_by(named.size, at => at),
-    next_id: named.size,
-    parked_names: Set.of(named.filter_map(job => job.name)),
-    pending_epsilons: accountant.epsilons_of(releases_of(named), delta),
-    spent,
-    plain_sum,
-    steps: entries.sum(entry => i128(entry.steps)),
-    approved,
-  }
-}
-
-// Whether `reserve` would grant the releases together.
-fn fits(releases: [Release], budget: Epsilon, delta: Delta) -> Bool {
-  claim result
-    == (accountant.tightest(releases, delta) <= budget
-      or accountant.sum_of_epsilons(releases, delta) <= budget)
-
-  accountant.tightest(releases, delta) <= budget or accountant.plain_sum(releases, delta) <= budget
 }
 
 // Whether the record keeps the rules that every ledger does.

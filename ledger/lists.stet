@@ -2,7 +2,7 @@
 
 part of ledger
 
-import ./refusals
+import ../refusals
 
 // Holds a list's share of the budget. Every path has to pass it to `commit_all` or `cancel_all`, on
 // the ledger that it came from.
