@@ -94,20 +94,3 @@ fn Ledger.range_of(self, list: ListReservation) -> (Int, Int) {
 }
 
 fn ListReservation.ids(self) -> List<Int> { List.filled_by(@releases.size, at => @first_id + at) }
-
-// Returns the position of the pending job that has the list's first number, or else the end.
-pub spec fn Ledger.place_of_list(self, list: ListReservation) -> Int {
-  @pending_ids.find(list.first_id) else @pending.size
-}
-
-// Whether the list is from a ledger of this name and origin, and its jobs are pending from there
-// on.
-pub spec fn Ledger.has_list(self, list: ListReservation, at: Int) -> Bool {
-  list.issuer == Issuer { name: @name, origin: @origin }
-    and 0 <= at <= @pending.size - list.releases.size
-    and every i in 0..list.releases.size {
-      @pending_ids.get(at + i) == list.first_id + i
-        and @pending[at + i] == list.releases[i]
-        and @pending_names.get(at + i) == some(none)
-    }
-}
