@@ -1,6 +1,6 @@
 // A record of releases, kept within a budget.
 
-part ledger/lists, ledger/saving, ledger/specs
+part ledger/finishing, ledger/parking, ledger/lists, ledger/saving, ledger/specs
 
 import sha256
 import ./accountant { Delta, Epsilon }
@@ -107,9 +107,6 @@ pub unique type Reservation {
   id: Int,
   issuer: Issuer,
 } must finish
-
-// A refusal gives the reservation back, which a failure couldn't do, so this has to be matched.
-pub unique type CountOutcome = committed | refused(Reservation, BadCount)
 
 pub fn Ledger.new(budget: Epsilon, delta: Delta, name: Str? = none) -> Ledger {
   claim result.name == names.given(name) and result.has_origin(none)
@@ -240,89 +237,6 @@ fn Ledger.grant(edit self, releases: [Release], name: Name?) -> Int fails OverBu
   first_id
 }
 
-// Records a release that has run. It can't be refused, since the privacy is already spent.
-pub fn Ledger.commit(edit self, take reservation: Reservation) {
-  spec place = (old self).place_of(old reservation)
-
-  claim (old self).could_have_given(old reservation)
-  claim @has_pending_of(old self, without: place, count: 1) and @approved == old @approved
-  claim identical(@entries, old @entries + [old reservation.release])
-  claim is_permutation(@pending + [old reservation.release], old @pending)
-  claim @entry_names == old @entry_names + [old reservation.name]
-  claim is_permutation(@pending_names + [old reservation.name], old @pending_names)
-  claim identical(@parked_names, old @parked_names)
-  claim @spent <= max(old @spent, accountant.tightest(@entries, @delta))
-
-  at = @position_of(reservation)
-  Reservation { release, name, .. } = take reservation
-  alone = @pending_epsilons[at]
-  @remove_pending(at, at + 1)
-  @add_entries([release], name, [alone])
-}
-
-// Like `commit`, for a job that ran this many steps. Up to the planned number always fit. A job
-// that stopped because of its data or its results has to be committed as planned instead.
-pub fn Ledger.commit_steps(edit self, take reservation: Reservation, steps: Int) -> CountOutcome {
-  spec reserved = old reservation.release
-  spec place = (old self).place_of(old reservation)
-  spec others = (old @pending)[..place] + (old @pending)[place + 1..]
-
-  claim (old self).could_have_given(old reservation)
-  claim (result is :refused(_, :below_one)) == (steps < 1)
-  claim if 1 <= steps <= reserved.steps { result is :committed }
-  claim every counted: Release {
-    if counted.is_like(reserved) and counted.steps == steps and steps > reserved.steps {
-      cost = (old self).cost_with(others + [counted])
-      (result is :committed) == (cost <= @budget)
-        and (result is :committed
-          or result is :refused(_, :over_budget(refusal))
-            and refusal.needed == cost
-            and refusal.budget == @budget)
-    }
-  }
-
-  claim if result is :refused(job, _) {
-    identical(self, old self) and identical(job, old reservation)
-  }
-
-  claim if result is :committed {
-    @entries.last() is some(entry)
-      and entry.is_like(reserved)
-      and entry.steps == steps
-      and identical(@entries, old @entries + [entry])
-      and @entry_names == old @entry_names + [old reservation.name]
-  }
-
-  claim if result is :committed { @has_pending_of(old self, without: place, count: 1) }
-  claim if steps <= reserved.steps { @approved == old @approved }
-  claim identical(@parked_names, old @parked_names)
-  claim @spent <= max(old @spent, accountant.tightest(@entries, @delta))
-
-  at = @position_of(reservation)
-  planned = @pending[at]
-  ran = Release(planned.rate, planned.noise, steps) catch _ {
-    return :refused(reservation, :below_one)
-  }
-
-  alone: Epsilon = accountant.tightest([ran], @delta)
-  if steps > planned.steps {
-    // The other pending jobs keep their room, since their commits can't be refused.
-    uncommitted = @pending[..at] + @pending[at + 1..] + [ran]
-    epsilons = @pending_epsilons[..at] + @pending_epsilons[at + 1..] + [alone]
-    needed = @needed_with(uncommitted, epsilons)
-    if needed > @budget {
-      return :refused(reservation, :over_budget(OverBudget { needed, budget: @budget }))
-    }
-
-    @approved = @entries + uncommitted
-  }
-
-  Reservation { name, .. } = take reservation
-  @remove_pending(at, at + 1)
-  @add_entries([ran], name, [alone])
-  :committed
-}
-
 // This takes one search, however many releases there are.
 fn Ledger.add_entries(edit self, releases: [Release], name: Name?, epsilons: [Epsilon]) {
   proved require @are_epsilons_of(releases, epsilons)
@@ -349,75 +263,6 @@ fn Ledger.add_entries(edit self, releases: [Release], name: Name?, epsilons: [Ep
 fn cost_of(entries: [Release], plain_sum: Epsilon, budget: Epsilon, delta: Delta) -> Epsilon {
   searched: Epsilon = accountant.tightest(entries, delta)
   min(searched, min(plain_sum, budget))
-}
-
-// Gives back the room of a release that published nothing.
-pub fn Ledger.cancel(edit self, take reservation: Reservation) {
-  spec place = (old self).place_of(old reservation)
-
-  claim (old self).could_have_given(old reservation)
-  claim @has_record_of(old self) and identical(@parked_names, old @parked_names)
-  claim is_permutation(@pending + [old reservation.release], old @pending)
-  claim @has_pending_of(old self, without: place, count: 1)
-  claim if place == @pending.size { @has_undone(old self) }
-  claim is_permutation(@pending_names + [old reservation.name], old @pending_names)
-
-  at = @position_of(reservation)
-  Reservation { .. } = take reservation
-  @withdraw(at, at + 1)
-}
-
-// Cancels the pending jobs in that range.
-fn Ledger.withdraw(edit self, from: Int, to: Int) {
-  proved require @are_out(from, to)
-
-  undo = @undo.take()
-  @remove_pending(from, to)
-  if undo is some(before) and before.pending_size == from and from == @pending.size {
-    @approved = before.approved
-  }
-}
-
-// Gives up a named reservation, and leaves its release pending until the job is resumed.
-pub fn Ledger.park(edit self, take reservation: Reservation) {
-  claim (old self).could_have_given(old reservation)
-  claim identical(self, Ledger { ..old self, parked_names: @parked_names })
-  claim old reservation.name is some(job) and (old self).is_out(job) and @is_parked(job)
-  claim every other: Name {
-    other == old reservation.name or @is_parked(other) == (old self).is_parked(other)
-  }
-
-  _ = @position_of(reservation)
-  Reservation { name, .. } = take reservation
-  @parked_names.add(name else panic("a reservation with no name can't be parked"))
-}
-
-// Returns the names of the parked jobs, in the order that they were reserved.
-pub fn Ledger.parked(self) -> List<Name> {
-  claim every job: Name { result.has(job) == @is_parked(job) }
-
-  @pending_names.filter_map(name => name).filter(job => @parked_names.has(job))
-}
-
-// Gives back a parked job's reservation.
-pub fn Ledger.resume(edit self, name: Str) -> Reservation fails NotParked {
-  claim succeeds == (old self).is_parked(name)
-  claim if fails { identical(self, old self) }
-  claim identical(self, Ledger { ..old self, parked_names: @parked_names })
-  claim every job: Name {
-    @is_parked(job) == (job != name and (old self).is_parked(job))
-  }
-
-  claim if succeeds { result.name == name and @could_have_given(result) }
-
-  if not @parked_names.swap_remove(name) { fail NotParked { name } }
-  at = @pending_names.find_where(each => each == name) else panic("a parked job is pending")
-  Reservation {
-    release: @pending[at],
-    name: @pending_names[at],
-    id: @pending_ids[at],
-    issuer: @issuer(),
-  }
 }
 
 // Returns where the reservation's job is among the pending ones.
