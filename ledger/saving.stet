@@ -108,12 +108,3 @@ internal fn Ledger.from_record(saved: Record, origin: Digest) -> Ledger fails Ba
     approved,
   }
 }
-
-// Whether `reserve` would grant the releases together.
-fn fits(releases: [Release], budget: Epsilon, delta: Delta) -> Bool {
-  claim result
-    == (accountant.tightest(releases, delta) <= budget
-      or accountant.sum_of_epsilons(releases, delta) <= budget)
-
-  accountant.tightest(releases, delta) <= budget or accountant.plain_sum(releases, delta) <= budget
-}

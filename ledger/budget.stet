@@ -1,0 +1,64 @@
+// Works out what releases cost, and whether they fit in the budget.
+
+part of ledger
+
+// Returns the epsilon that would be spent if this release and all the pending ones were committed.
+pub fn Ledger.needed_for(self, release: Release) -> Epsilon {
+  spec together = @entries + @pending + [release]
+  spec sum = accountant.sum_of_epsilons(together, @delta)
+
+  claim @spent <= result <= sum
+  claim result == max(@spent, min(accountant.tightest(together, @delta), sum))
+
+  alone: Epsilon = accountant.tightest([release], @delta)
+  @needed_with(@pending + [release], @pending_epsilons + [alone])
+}
+
+// Returns the epsilon of the entries and these releases, given each one's own. This takes the plain
+// sum from what the ledger has kept, where `accountant.epsilon` would search again for every
+// release.
+fn Ledger.needed_with(self, releases: [Release], epsilons: [Epsilon]) -> Epsilon {
+  proved require @are_epsilons_of(releases, epsilons)
+
+  claim result == @cost_with(releases)
+
+  plain_sum = @plain_sum_with(releases, epsilons)
+  searched: Epsilon = accountant.tightest(@entries + releases, @delta)
+  max(@spent, min(searched, plain_sum))  // As in `commit`, this only corrects rounding.
+}
+
+// Returns the plain sum of the entries and these releases, given each one's own epsilon.
+fn Ledger.plain_sum_with(self, releases: [Release], epsilons: [Epsilon]) -> Epsilon {
+  proved require @are_epsilons_of(releases, epsilons)
+
+  claim identical(result, accountant.sum_of_epsilons(@entries + releases, @delta))
+  claim result >= @plain_sum
+
+  var plain_sum = @plain_sum
+  for at, each in epsilons {
+    invariant identical(plain_sum, accountant.sum_of_epsilons(@entries + releases[..at], @delta))
+    invariant plain_sum >= @plain_sum
+
+    plain_sum += each
+  }
+
+  plain_sum
+}
+
+// Three bounds are true of the entries: the search's, the plain sum, and the budget, which
+// `reserve` checked for these releases and perhaps more. In exact arithmetic the first is the
+// lowest and never falls, so the other comparisons, here and with `spent`, only keep rounding from
+// showing.
+fn cost_of(entries: [Release], plain_sum: Epsilon, budget: Epsilon, delta: Delta) -> Epsilon {
+  searched: Epsilon = accountant.tightest(entries, delta)
+  min(searched, min(plain_sum, budget))
+}
+
+// Whether `reserve` would grant the releases together.
+fn fits(releases: [Release], budget: Epsilon, delta: Delta) -> Bool {
+  claim result
+    == (accountant.tightest(releases, delta) <= budget
+      or accountant.sum_of_epsilons(releases, delta) <= budget)
+
+  accountant.tightest(releases, delta) <= budget or accountant.plain_sum(releases, delta) <= budget
+}
