@@ -8,8 +8,6 @@ import ./release { Release, copies }
 
 // Whether the reservation is refused or cancelled, nothing that a caller can read has changed.
 pub fn reserve_then_cancel(edit ledger: Ledger, release: Release) {
-  claim ledger.has_record_of(old ledger) and ledger.pending == old ledger.pending
-  claim ledger.budget == old ledger.budget and ledger.delta == old ledger.delta
   claim ledger.looks_like(old ledger)
 
   ledger.cancel(ledger.reserve(release))

@@ -4,11 +4,8 @@ part of ledger
 
 // Returns the epsilon that would be spent if this release and all the pending ones were committed.
 pub fn Ledger.needed_for(self, release: Release) -> Epsilon {
-  spec together = @entries + @pending + [release]
-  spec sum = accountant.sum_of_epsilons(together, @delta)
-
-  claim @spent <= result <= sum
-  claim result == max(@spent, min(accountant.tightest(together, @delta), sum))
+  claim result == @cost_with(@pending + [release])
+  claim @spent <= result <= accountant.sum_of_epsilons(@entries + @pending + [release], @delta)
 
   alone: Epsilon = accountant.tightest([release], @delta)
   @needed_with(@pending + [release], @pending_epsilons + [alone])

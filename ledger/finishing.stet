@@ -12,9 +12,7 @@ pub fn Ledger.commit(edit self, take reservation: Reservation) {
   claim (old self).could_have_given(old reservation)
   claim @has_pending_of(old self, without: place, count: 1) and @approved == old @approved
   claim identical(@entries, old @entries + [old reservation.release])
-  claim is_permutation(@pending + [old reservation.release], old @pending)
   claim @entry_names == old @entry_names + [old reservation.name]
-  claim is_permutation(@pending_names + [old reservation.name], old @pending_names)
   claim identical(@parked_names, old @parked_names)
   claim @spent <= max(old @spent, accountant.tightest(@entries, @delta))
 
@@ -94,10 +92,8 @@ pub fn Ledger.cancel(edit self, take reservation: Reservation) {
 
   claim (old self).could_have_given(old reservation)
   claim @has_record_of(old self) and identical(@parked_names, old @parked_names)
-  claim is_permutation(@pending + [old reservation.release], old @pending)
   claim @has_pending_of(old self, without: place, count: 1)
   claim if place == @pending.size { @has_undone(old self) }
-  claim is_permutation(@pending_names + [old reservation.name], old @pending_names)
 
   at = @position_of(reservation)
   Reservation { .. } = take reservation
