@@ -47,16 +47,14 @@ pub unique type Ledger {
 }
   // Every step that has run or may yet run is in one list of releases that fits in the budget. This
   // doesn't rely on `spent`, which `commit` caps.
-  claim accountant.tightest(@approved, @delta) <= @budget
-    or accountant.sum_of_epsilons(@approved, @delta) <= @budget
+  claim is_within_budget(@approved, @budget, @delta)
   claim every kind: Release {
     steps_in_releases(@entries, kind) + steps_in_releases(@pending, kind)
       <= steps_in_releases(@approved, kind)
   }
   claim if @undo is some(before) {
     0 <= before.pending_size <= @pending.size
-      and (accountant.tightest(before.approved, @delta) <= @budget
-        or accountant.sum_of_epsilons(before.approved, @delta) <= @budget)
+      and is_within_budget(before.approved, @budget, @delta)
       and every kind: Release {
         steps_in_releases(@entries, kind) + steps_in_releases(@pending[..before.pending_size], kind)
           <= steps_in_releases(before.approved, kind)

@@ -53,9 +53,7 @@ fn cost_of(entries: [Release], plain_sum: Epsilon, budget: Epsilon, delta: Delta
 
 // Whether `reserve` would grant the releases together.
 fn fits(releases: [Release], budget: Epsilon, delta: Delta) -> Bool {
-  claim result
-    == (accountant.tightest(releases, delta) <= budget
-      or accountant.sum_of_epsilons(releases, delta) <= budget)
+  claim result == is_within_budget(releases, budget, delta)
 
   accountant.tightest(releases, delta) <= budget or accountant.plain_sum(releases, delta) <= budget
 }

@@ -6,23 +6,12 @@ part of ledger
 pub fn Ledger.reserve(edit self, release: Release) -> Reservation fails OverBudget {
   claim succeeds == ((old self).needed_for(release) <= @budget)
   claim if fails { identical(self, old self) }
-  claim if succeeds {
-    result.release == release and @pending == old @pending + [release]
-  }
-
-  claim if succeeds {
-    result.name is none and @pending_names == old @pending_names + [none]
-  }
-
   claim if fails OverBudget(refusal) {
     refusal.needed == @needed_for(release) and refusal.budget == @budget
   }
 
-  claim @has_record_of(old self) and identical(@parked_names, old @parked_names)
-  claim if succeeds { @can_undo_to(old self) }
-  claim if succeeds {
-    @could_have_given(result) and @pending_ids == old @pending_ids + [result.id]
-  }
+  claim if succeeds { result.release == release and result.name is none }
+  claim if succeeds { @has_granted(result, since: old self) }
 
   id = @grant([release], name: none)
   Reservation { release, name: none, id, issuer: @issuer() }
@@ -37,23 +26,12 @@ pub fn Ledger.reserve_as(edit self, name: Str, release: Release) -> Reservation
   claim succeeds == (is_free and (old self).needed_for(release) <= @budget)
   claim (fails BadName) == not is_free
   claim if fails { identical(self, old self) }
-  claim if succeeds {
-    result.release == release and @pending == old @pending + [release]
-  }
-
-  claim if succeeds {
-    result.name == name and @pending_names == old @pending_names + [result.name]
-  }
-
   claim if fails OverBudget(refusal) {
     refusal.needed == @needed_for(release) and refusal.budget == @budget
   }
 
-  claim @has_record_of(old self) and identical(@parked_names, old @parked_names)
-  claim if succeeds { @can_undo_to(old self) }
-  claim if succeeds {
-    @could_have_given(result) and @pending_ids == old @pending_ids + [result.id]
-  }
+  claim if succeeds { result.release == release and result.name == name }
+  claim if succeeds { @has_granted(result, since: old self) }
 
   job = names.given(name) else fail BadName.empty
   if @pending_names.has(job) { fail BadName.already_pending }

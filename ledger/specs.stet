@@ -3,6 +3,12 @@
 
 part of ledger
 
+// Whether either bound on the releases' epsilon is within the budget.
+spec fn is_within_budget(releases: [Release], budget: F64, delta: Delta) -> Bool {
+  accountant.tightest(releases, delta) <= budget
+    or accountant.sum_of_epsilons(releases, delta) <= budget
+}
+
 // Whether the record keeps the rules that every ledger does.
 internal spec fn is_possible(saved: Record) -> Bool {
   entries = saved.entries.map(job => job.release)
@@ -15,8 +21,7 @@ internal spec fn is_possible(saved: Record) -> Bool {
     and (every kind: Release {
       steps_in_releases(held, kind) <= steps_in_releases(approved, kind)
     })
-    and (accountant.tightest(approved, saved.delta) <= saved.budget
-      or accountant.sum_of_epsilons(approved, saved.delta) <= saved.budget)
+    and is_within_budget(approved, saved.budget, saved.delta)
     and min(accountant.tightest(entries, saved.delta), most) <= saved.spent <= most
 }
 
@@ -97,6 +102,17 @@ pub spec fn Ledger.could_have_given(self, reservation: Reservation) -> Bool {
     and @pending.get(@place_of(reservation)) == reservation.release
     and @pending_names.get(@place_of(reservation)) == some(reservation.name)
     and not (reservation.name is some(job) and @is_parked(job))
+}
+
+// Whether this is the earlier ledger with the reservation's job added last, and out.
+internal spec fn Ledger.has_granted(self, reservation: Reservation, since: Ledger) -> Bool {
+  @pending == since.pending + [reservation.release]
+    and @pending_names == since.pending_names + [reservation.name]
+    and @pending_ids == since.pending_ids + [reservation.id]
+    and @could_have_given(reservation)
+    and @has_record_of(since)
+    and identical(@parked_names, since.parked_names)
+    and @can_undo_to(since)
 }
 
 // Whether the pending jobs are the other's, in the same order, but for `count` from that position.
