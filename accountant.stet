@@ -3,7 +3,7 @@
 import extra/dual { Elementary }
 import ./curve
 import ./newton
-import ./release { Release, steps_in_releases }
+import ./release { Release, ReleaseKey, steps_in_releases }
 
 pub type Epsilon = F64 where it >= 0.0
 pub type Delta = F64 where 0.0 < it < 1.0
@@ -18,29 +18,30 @@ fn mechanisms_of(releases: [Release]) -> List<Mechanism> {
     steps_in_mechanisms(result, kind) == steps_in_releases(releases, kind)
   }
 
-  var mechanisms = Map<(u64, u64), Mechanism>()
+  var mechanisms = Map<ReleaseKey, Mechanism>()
   for at, release in releases {
-    invariant every key, each in mechanisms { key == (each.rate.bits(), each.noise.bits()) }
+    invariant every key, each in mechanisms {
+      every kind: Release { (key == kind.key()) == each.is_for(kind) }
+    }
+
     invariant every kind: Release {
       steps_in_mechanisms(mechanisms.values(), kind) == steps_in_releases(releases[..at], kind)
     }
 
-    (rate, noise) = (release.rate, release.noise)
-    edit same =
-      mechanisms.get_or_insert((rate.bits(), noise.bits()), Mechanism { rate, noise, steps: 0 })
-    same.steps += release.steps
+    unused = Mechanism { rate: release.rate, noise: release.noise, steps: 0 }
+    mechanisms.get_or_insert(release.key(), unused).steps += release.steps
   }
 
   // A sum's rounding depends on its order, which mustn't decide whether releases fit in a budget.
   mechanisms.values().sorted_by(each => (each.rate, each.noise))
 }
 
+spec fn Mechanism.is_for(self, kind: Release) -> Bool {
+  @rate == kind.rate and @noise == kind.noise
+}
+
 spec fn steps_in_mechanisms(mechanisms: [Mechanism], kind: Release) -> Int {
-  mechanisms.sum(each => if each.rate == kind.rate and each.noise == kind.noise {
-    each.steps
-  } else {
-    0
-  })
+  mechanisms.sum(each => if each.is_for(kind) { each.steps } else { 0 })
 }
 
 // Here and below, `power` is the order minus 1.
@@ -107,23 +108,22 @@ pub fn epsilons_of(releases: [Release], delta: Delta) -> List<Epsilon> {
   claim result.size == releases.size
   claim every at in 0..releases.size { identical(result[at], tightest([releases[at]], delta)) }
 
-  var epsilons = List<Epsilon>(), first_at = Map<(u64, u64, Int), Int>()
+  var epsilons = List<Epsilon>(), first_at = Map<(ReleaseKey, Int), Int>()
   for at, release in releases {
-    invariant every key, i in first_at { 0 <= i < at and key == settings_of(releases[i]) }
+    invariant every key, i in first_at {
+      0 <= i < at and key == (releases[i].key(), releases[i].steps)
+    }
 
-    if first_at.get(settings_of(release)) is some(first) {
+    settings = (release.key(), release.steps)
+    if first_at.get(settings) is some(first) {
       epsilons.push(epsilons[first])
     } else {
-      first_at[settings_of(release)] = at
+      first_at[settings] = at
       epsilons.push(tightest([release], delta))
     }
   }
 
   epsilons
-}
-
-fn settings_of(release: Release) -> (u64, u64, Int) {
-  (release.rate.bits(), release.noise.bits(), release.steps)
 }
 
 // Returns the sum of the epsilons that the releases have when each is taken alone.

@@ -57,12 +57,12 @@ pub fn is_part_of(part: [Release], whole: [Release]) -> Bool {
   part.all(release => (needed.get(release.key()) else 0) <= (available.get(release.key()) else 0))
 }
 
-fn tally(releases: [Release]) -> Map<(u64, u64), i128> {
+fn tally(releases: [Release]) -> Map<ReleaseKey, i128> {
   claim every kind: Release {
     (result.get(kind.key()) else 0) == steps_in_releases(releases, kind)
   }
 
-  var steps = Map<(u64, u64), i128>()
+  var steps = Map<ReleaseKey, i128>()
   for at, release in releases {
     invariant every kind: Release {
       (steps.get(kind.key()) else 0) == steps_in_releases(releases[..at], kind)
@@ -74,4 +74,8 @@ fn tally(releases: [Release]) -> Map<(u64, u64), i128> {
   steps
 }
 
-fn Release.key(self) -> (u64, u64) { (@rate.bits(), @noise.bits()) }
+internal type ReleaseKey = (u64, u64)
+
+// Two releases have the same key exactly when they differ at most in their steps. It's made of bits
+// because a float can't be a Map's key.
+internal fn Release.key(self) -> ReleaseKey { (@rate.bits(), @noise.bits()) }
