@@ -5,8 +5,9 @@ part ledger/budget, ledger/ownership, ledger/specs
 
 import sha256
 import ./accountant { Delta, Epsilon }
+import ./jobs { Job, jobs_of, names_of, releases_of, repeated_name }
 import ./names { Name, uses_of }
-import ./record { BadRecord, Job, Record, names_of, releases_of }
+import ./record { BadRecord, Record }
 import ./refusals { BadCount, BadName, NotParked, OverBudget }
 import ./release { Release, is_part_of, steps_in_releases }
 

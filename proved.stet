@@ -1,9 +1,9 @@
 // Laws about several calls. This file is only here for its proofs, and users can't import it.
 
 import sha256
+import ./jobs
 import ./ledger { Digest, Ledger, Reservation }
 import ./names { Name }
-import ./record
 import ./release { Release, copies }
 
 // Whether the reservation is refused or cancelled, nothing that a caller can read has changed.
@@ -116,7 +116,7 @@ pub fn restart(ledger: Ledger, origin: Digest) -> Ledger {
   saved = ledger.to_record()
   spec named = saved.pending.filter(job => job.name is not none)
   spec unnamed = saved.pending.filter(job => job.name is none)
-  proof record.split_by_name(saved.entries, saved.pending)
+  proof jobs.split_by_name(saved.entries, saved.pending)
   prove identical(
     (saved.entries + saved.pending).map(job => job.release),
     ledger.entries + ledger.pending,

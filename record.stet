@@ -16,13 +16,12 @@ import codec
 import json
 import sha256
 import ./accountant { Delta, Epsilon }
-import ./names { Name, uses_of }
-import ./release { InvalidRelease, Release, copies, steps_in_releases }
+import ./jobs { Job }
+import ./names { Name }
+import ./release { InvalidRelease, Release }
 
 const heading = "renyi ledger "
 const version = 1
-
-pub data Job { name: Name?, release: Release }
 
 pub data Record {
   name: Name?,
@@ -62,57 +61,6 @@ pub BadRecord is Shown {
       :spent_too_little => "the epsilon spent is less than the entries cost"
       :spent_too_much => "the epsilon spent is more than the budget, or than the entries' plain sum"
     }
-  }
-}
-
-// Returns the first name that two jobs share.
-pub fn repeated_name(jobs: [Job]) -> Name? {
-  claim (result is none) == every name: Name { jobs.count(job => job.name == name) <= 1 }
-
-  var seen = Set<Name>()
-  for at, job in jobs {
-    invariant every name: Name {
-      jobs[..at].count(each => each.name == name) == Int(seen.has(name))
-    }
-
-    if job.name is some(name) and not seen.add(name) { return name }
-  }
-
-  none
-}
-
-pub fn releases_of(jobs: [Job]) -> List<Release> { jobs.map(job => job.release) }
-
-pub fn names_of(jobs: [Job]) -> List<Name?> { jobs.map(job => job.name) }
-
-// Parting the pending jobs into the named and the unnamed loses and repeats nothing.
-pub proof fn split_by_name(entries: [Job], pending: [Job]) {
-  spec named = pending.filter(job => job.name is not none)
-  spec unnamed = pending.filter(job => job.name is none)
-
-  claim every release: Release {
-    copies(entries.map(job => job.release) + unnamed.map(job => job.release), release)
-        + copies(named.map(job => job.release), release)
-      == copies((entries + pending).map(job => job.release), release)
-  }
-
-  claim every kind: Release {
-    steps_in_releases(entries.map(job => job.release) + unnamed.map(job => job.release), kind)
-        + steps_in_releases(named.map(job => job.release), kind)
-      == steps_in_releases((entries + pending).map(job => job.release), kind)
-  }
-
-  claim every name: Name {
-    uses_of(entries.map(job => job.name) + unnamed.map(job => job.name), name)
-        + uses_of(named.map(job => job.name), name)
-      == (entries + pending).count(job => job.name == name)
-  }
-}
-
-pub proof fn count_names(entries: [Job], pending: [Job]) {
-  claim every name: Name {
-    uses_of(entries.map(job => job.name), name) + uses_of(pending.map(job => job.name), name)
-      == (entries + pending).count(job => job.name == name)
   }
 }
 

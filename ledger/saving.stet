@@ -20,7 +20,7 @@ internal fn Ledger.to_record(self) -> Record {
   held = @entries + @pending
   prove identical(entries.map(job => job.release) + pending.map(job => job.release), held)
   prove held.is_empty() or steps_in_releases(@approved, held[0]) > 0
-  proof record.count_names(entries, pending)
+  proof jobs.count_names(entries, pending)
   Record {
     name: @name,
     budget: @budget,
@@ -30,14 +30,6 @@ internal fn Ledger.to_record(self) -> Record {
     pending,
     approved: if fits(held, @budget, @delta) { [] } else { @approved },
   }
-}
-
-fn jobs_of(job_names: [Name?], releases: [Release]) -> List<Job> {
-  proved require job_names.size == releases.size
-
-  claim identical(releases_of(result), releases) and names_of(result) == job_names
-
-  List.filled_by(releases.size, at => Job { name: job_names[at], release: releases[at] })
 }
 
 // Returns the ledger that saved the text, which has to have this name. Each named job that was
@@ -60,7 +52,7 @@ internal fn Ledger.from_record(saved: Record, origin: Digest) -> Ledger fails Ba
   claim if succeeds { result.is_restored_from(saved) and result.has_origin(origin) }
 
   (budget, delta) = (saved.budget, saved.delta)
-  if record.repeated_name(saved.entries + saved.pending) is some(job) { fail :repeated_name(job) }
+  if repeated_name(saved.entries + saved.pending) is some(job) { fail :repeated_name(job) }
   held = releases_of(saved.entries + saved.pending)
   approved = if saved.approved.is_empty() { held } else { saved.approved }
   if not (is_part_of(held, approved) and fits(approved, budget, delta)) { fail :over_budget }
@@ -88,7 +80,7 @@ internal fn Ledger.from_record(saved: Record, origin: Digest) -> Ledger fails Ba
   }
 
   named = saved.pending.filter(job => job.name is not none)
-  proof record.split_by_name(saved.entries, saved.pending)
+  proof jobs.split_by_name(saved.entries, saved.pending)
   Ledger {
     name: saved.name,
     origin,
