@@ -142,13 +142,6 @@ pub spec fn sum_of_epsilons(releases: [Release], delta: Delta) -> F64 {
   sum_of_epsilons(releases[..releases.size - 1], delta) + tightest([last], delta)
 }
 
-pub proof fn sum_with_one_more(releases: [Release], next: Release, delta: Delta) {
-  claim identical(
-    sum_of_epsilons(releases + [next], delta),
-    sum_of_epsilons(releases, delta) + tightest([next], delta),
-  )
-}
-
 // Returns the epsilon to report. The plain sum is lower than the search's answer only by rounding.
 pub fn epsilon(releases: [Release], delta: Delta) -> Epsilon {
   claim result <= plain_sum(releases, delta)

@@ -9,6 +9,10 @@ pub fn releases_of(jobs: [Job]) -> List<Release> { jobs.map(job => job.release) 
 
 pub fn names_of(jobs: [Job]) -> List<Name?> { jobs.map(job => job.name) }
 
+pub fn without_names(releases: [Release]) -> List<Job> {
+  releases.map(release => Job { name: none, release })
+}
+
 pub fn jobs_of(job_names: [Name?], releases: [Release]) -> List<Job> {
   proved require job_names.size == releases.size
 

@@ -1,7 +1,7 @@
 // A record of releases, kept within a budget.
 
 part ledger/reserving, ledger/finishing, ledger/parking, ledger/lists, ledger/saving
-part ledger/budget, ledger/ownership, ledger/specs
+part ledger/budget, ledger/ownership, ledger/columns, ledger/specs
 
 import sha256
 import ./accountant { Delta, Epsilon }
@@ -27,13 +27,11 @@ pub unique type Ledger {
   pub readonly pending: List<Release> = [],
   // Each pending release's job, at the same position.
   pub readonly pending_names: List<Name?> = [],
-  // Each pending job's number, at the same position. Equal jobs with no name differ only in this.
-  pending_ids: List<Int> = [],
+  // The rest of what's known of each pending job, at the same position.
+  holds: List<Hold> = [],
   next_id: Int = 0,
   // The pending jobs that have no reservation out.
   parked_names: Set<Name> = Set(),
-  // Each pending release's own epsilon, so that it's searched for only once.
-  pending_epsilons: List<Epsilon> = [],
   pub readonly spent: Epsilon = 0.0,
   // The sum of the entries' own epsilons.
   pub readonly plain_sum: Epsilon = 0.0,
@@ -64,19 +62,17 @@ pub unique type Ledger {
   claim @spent <= @budget
   claim @spent <= @plain_sum
   claim identical(@plain_sum, accountant.sum_of_epsilons(@entries, @delta))
-  claim @pending_epsilons.size == @pending.size
+  claim @holds.size == @pending.size
   claim every i in 0..@pending.size {
-    identical(@pending_epsilons[i], accountant.tightest([@pending[i]], @delta))
+    identical(@holds[i].epsilon, accountant.tightest([@pending[i]], @delta))
   }
   claim @steps == @entries.sum(entry => entry.steps)
   // Nothing that was committed is left out of the reported epsilon.
   claim @spent >= min(accountant.tightest(@entries, @delta), min(@plain_sum, @budget))
   claim @entry_names.size == @entries.size and @pending_names.size == @pending.size
   // The pending jobs are in the order reserved, and no two have the same number.
-  claim @pending_ids.size == @pending.size
-  claim every later in 0..@pending_ids.size {
-    @pending_ids[later] < @next_id
-      and every at in 0..later { @pending_ids[at] < @pending_ids[later] }
+  claim every later in 0..@holds.size {
+    @holds[later].id < @next_id and every at in 0..later { @holds[at].id < @holds[later].id }
   }
   // No job is pending twice, committed twice, or both pending and committed.
   claim every job: Name {
@@ -96,33 +92,4 @@ pub fn Ledger.new(budget: Epsilon, delta: Delta, name: Str? = none) -> Ledger {
   claim result.entries.is_empty() and result.pending.is_empty()
 
   Ledger { name: names.given(name), budget, delta }
-}
-
-// This takes one search, however many releases there are.
-fn Ledger.add_entries(edit self, releases: [Release], name: Name?, epsilons: [Epsilon]) {
-  proved require @are_epsilons_of(releases, epsilons)
-  proved require name is none or (releases.size == 1 and @is_free(name))
-  proved require @undo is none
-  proved require every kind: Release {
-    steps_in_releases(@entries + @pending + releases, kind) <= steps_in_releases(@approved, kind)
-  }
-
-  claim @spent
-    == max(old @spent, min(accountant.tightest(@entries, @delta), min(@plain_sum, @budget)))
-
-  @plain_sum = @plain_sum_with(releases, epsilons)
-  @entries.extend(releases)
-  @entry_names.append(List.filled(releases.size, name))
-  @steps += releases.sum(release => i128(release.steps))
-  @spent = max(@spent, cost_of(@entries, @plain_sum, @budget, @delta))
-}
-
-fn Ledger.remove_pending(edit self, from: Int, to: Int) {
-  proved require @are_out(from, to)
-
-  @undo = none
-  @pending.remove_range(from, to)
-  @pending_names.remove_range(from, to)
-  @pending_ids.remove_range(from, to)
-  @pending_epsilons.remove_range(from, to)
 }

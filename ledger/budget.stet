@@ -8,7 +8,7 @@ pub fn Ledger.needed_for(self, release: Release) -> Epsilon {
   claim @spent <= result <= accountant.sum_of_epsilons(@entries + @pending + [release], @delta)
 
   alone: Epsilon = accountant.tightest([release], @delta)
-  @needed_with(@pending + [release], @pending_epsilons + [alone])
+  @needed_with(@pending + [release], @pending_epsilons(0, @pending.size) + [alone])
 }
 
 // Returns the epsilon of the entries and these releases, given each one's own. This takes the plain

@@ -18,9 +18,9 @@ pub fn Ledger.commit(edit self, take reservation: Reservation) {
 
   at = @position_of(reservation)
   Reservation { release, name, .. } = take reservation
-  alone = @pending_epsilons[at]
+  alone = @holds[at].epsilon
   @remove_pending(at, at + 1)
-  @add_entries([release], name, [alone])
+  @add_entries([Job { name, release }], [alone])
 }
 
 // Like `commit`, for a job that ran this many steps. Up to the planned number always fit. A job
@@ -71,7 +71,7 @@ pub fn Ledger.commit_steps(edit self, take reservation: Reservation, steps: Int)
   if steps > planned.steps {
     // The other pending jobs keep their room, since their commits can't be refused.
     uncommitted = @pending[..at] + @pending[at + 1..] + [ran]
-    epsilons = @pending_epsilons[..at] + @pending_epsilons[at + 1..] + [alone]
+    epsilons = @pending_epsilons(0, at) + @pending_epsilons(at + 1, @pending.size) + [alone]
     needed = @needed_with(uncommitted, epsilons)
     if needed > @budget {
       return :refused(reservation, :over_budget(OverBudget { needed, budget: @budget }))
@@ -82,7 +82,7 @@ pub fn Ledger.commit_steps(edit self, take reservation: Reservation, steps: Int)
 
   Reservation { name, .. } = take reservation
   @remove_pending(at, at + 1)
-  @add_entries([ran], name, [alone])
+  @add_entries([Job { name, release: ran }], [alone])
   :committed
 }
 

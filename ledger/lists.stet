@@ -25,7 +25,7 @@ pub fn Ledger.reserve_all(edit self, releases: [Release]) -> ListReservation fai
     identical(result.releases, releases)
       and identical(@pending, old @pending + releases)
       and @pending_names == old @pending_names + List.filled(releases.size, none)
-      and @pending_ids == old @pending_ids + result.ids()
+      and @ids() == (old self).ids() + result.ids()
       and @has_list(result, at: old @pending.size)
   }
 
@@ -33,7 +33,7 @@ pub fn Ledger.reserve_all(edit self, releases: [Release]) -> ListReservation fai
   claim if succeeds and not releases.is_empty() { @can_undo_to(old self) }
 
   // An empty list isn't checked, since rounding can leave a full ledger's releases over its budget.
-  first_id = if releases.is_empty() { @next_id } else { @grant(releases, name: none) }
+  first_id = if releases.is_empty() { @next_id } else { @grant(jobs.without_names(releases)) }
   ListReservation { releases, first_id, issuer: @issuer() }
 }
 
@@ -53,9 +53,9 @@ pub fn Ledger.commit_all(edit self, take list: ListReservation) {
   (from, to) = @range_of(list)
   ListReservation { .. } = take list
   if from == to { return }
-  (ran, epsilons) = (copy @pending[from..to], copy @pending_epsilons[from..to])
+  (ran, epsilons) = (jobs.without_names(@pending[from..to]), @pending_epsilons(from, to))
   @remove_pending(from, to)
-  @add_entries(ran, name: none, epsilons)
+  @add_entries(ran, epsilons)
 }
 
 // Gives back the room of a list that published nothing.
@@ -80,11 +80,11 @@ fn Ledger.range_of(self, list: ListReservation) -> (Int, Int) {
   claim result.0 == @place_of_list(list) and result.1 == result.0 + list.releases.size
   claim @has_list(list, at: result.0)
 
-  from = @pending_ids.find(list.first_id) else @pending.size
+  from = @holds.find_where(hold => hold.id == list.first_id) else @pending.size
   to = from + list.releases.size
   if list.issuer == @issuer()
       and to <= @pending.size
-      and @pending_ids[from..to] == list.ids()
+      and @holds[from..to].map(hold => hold.id) == list.ids()
       and @pending[from..to] == list.releases
       and @pending_names[from..to].all(name => name is none) {
     return (from, to)

@@ -31,9 +31,8 @@ fn Ledger.position_of(self, reservation: Reservation) -> Int {
   is_parked = reservation.name is some(job) and @parked_names.has(job)
   if reservation.issuer == @issuer()
       and not is_parked
-      and @pending_ids.find_last_where(id => id == reservation.id) is some(at)
-      and @pending[at] == reservation.release
-      and @pending_names[at] == reservation.name {
+      and @holds.find_last_where(hold => hold.id == reservation.id) is some(at)
+      and @pending_job(at) == Job { name: reservation.name, release: reservation.release } {
     return at
   }
 

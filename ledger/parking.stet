@@ -39,7 +39,7 @@ pub fn Ledger.resume(edit self, name: Str) -> Reservation fails NotParked {
   Reservation {
     release: @pending[at],
     name: @pending_names[at],
-    id: @pending_ids[at],
+    id: @holds[at].id,
     issuer: @issuer(),
   }
 }

@@ -13,7 +13,7 @@ pub fn Ledger.reserve(edit self, release: Release) -> Reservation fails OverBudg
   claim if succeeds { result.release == release and result.name is none }
   claim if succeeds { @has_granted(result, since: old self) }
 
-  id = @grant([release], name: none)
+  id = @grant([Job { name: none, release }])
   Reservation { release, name: none, id, issuer: @issuer() }
 }
 
@@ -36,24 +36,21 @@ pub fn Ledger.reserve_as(edit self, name: Str, release: Release) -> Reservation
   job = names.given(name) else fail BadName.empty
   if @pending_names.has(job) { fail BadName.already_pending }
   if @entry_names.has(job) { fail BadName.already_committed }
-  id = @grant([release], name: job)
+  id = @grant([Job { name: job, release }])
   Reservation { release, name: job, id, issuer: @issuer() }
 }
 
-// Makes each release a pending job, if they all fit, and returns the first one's number.
-fn Ledger.grant(edit self, releases: [Release], name: Name?) -> Int fails OverBudget {
-  proved require name is none or (releases.size == 1 and @is_free(name))
+// Makes the jobs pending, if they all fit, and returns the first one's number.
+fn Ledger.grant(edit self, wanted: [Job]) -> Int fails OverBudget {
+  proved require @has_names_free_for(wanted)
 
+  releases = releases_of(wanted)
   epsilons = accountant.epsilons_of(releases, @delta)
-  needed = @needed_with(@pending + releases, @pending_epsilons + epsilons)
+  needed = @needed_with(@pending + releases, @pending_epsilons(0, @pending.size) + epsilons)
   if needed > @budget { fail OverBudget { needed, budget: @budget } }
   approved = replace(edit @approved, @entries + @pending + releases)
   @undo = Undo { approved, pending_size: @pending.size }
   first_id = @next_id
-  @next_id += releases.size
-  @pending.extend(releases)
-  @pending_names.append(List.filled(releases.size, name))
-  @pending_ids.append(List.filled_by(releases.size, at => first_id + at))
-  @pending_epsilons.append(epsilons)
+  @add_pending(wanted, epsilons)
   first_id
 }

@@ -51,52 +51,57 @@ internal fn Ledger.from_record(saved: Record, origin: Digest) -> Ledger fails Ba
   claim succeeds == is_possible(saved)
   claim if succeeds { result.is_restored_from(saved) and result.has_origin(origin) }
 
+  Checked { approved, entries, plain_sum } = check(saved)
+  proof jobs.split_by_name(saved.entries, saved.pending)
+  var ledger = Ledger {
+    name: saved.name,
+    origin,
+    budget: saved.budget,
+    delta: saved.delta,
+    steps: entries.sum(entry => i128(entry.steps)),
+    entries,
+    entry_names: names_of(saved.entries),
+    spent: saved.spent,
+    plain_sum,
+    approved,
+  }
+
+  ledger.commit_restored(saved.pending.filter(job => job.name is none))
+  ledger.park_restored(saved.pending.filter(job => job.name is not none))
+  ledger
+}
+
+// What checking a record works out on the way, which the ledger needs too.
+data Checked { approved: List<Release>, entries: List<Release>, plain_sum: Epsilon }
+
+// Fails unless some ledger could have saved the record.
+fn check(saved: Record) -> Checked fails BadRecord {
+  claim succeeds == is_possible(saved)
+
   (budget, delta) = (saved.budget, saved.delta)
-  if repeated_name(saved.entries + saved.pending) is some(job) { fail :repeated_name(job) }
-  held = releases_of(saved.entries + saved.pending)
+  every_job = saved.entries + saved.pending
+  if repeated_name(every_job) is some(job) { fail :repeated_name(job) }
+  held = releases_of(every_job)
   approved = if saved.approved.is_empty() { held } else { saved.approved }
   if not (is_part_of(held, approved) and fits(approved, budget, delta)) { fail :over_budget }
 
-  var entries = releases_of(saved.entries), spent = saved.spent
-  var plain_sum = accountant.plain_sum(entries, delta)
-  if spent > min(plain_sum, budget) { fail :spent_too_much }
-  if spent < cost_of(entries, plain_sum, budget, delta) { fail :spent_too_little }
+  entries = releases_of(saved.entries)
+  plain_sum = accountant.plain_sum(entries, delta)
+  if saved.spent > min(plain_sum, budget) { fail :spent_too_much }
+  if saved.spent < cost_of(entries, plain_sum, budget, delta) { fail :spent_too_little }
+  Checked { approved, entries, plain_sum }
+}
 
-  unnamed = saved.pending.filter(job => job.name is none)
-  epsilons = accountant.epsilons_of(releases_of(unnamed), delta)
-  for at, job in unnamed {
-    invariant identical(entries, releases_of(saved.entries) + releases_of(unnamed[..at]))
-    invariant identical(plain_sum, accountant.sum_of_epsilons(entries, delta))
-      and spent <= plain_sum
-    invariant at > 0 or spent >= cost_of(entries, plain_sum, budget, delta)
+fn Ledger.commit_restored(edit self, unnamed: [Job]) {
+  proved require @has_room_for(unnamed) and @undo is none
 
-    proof accountant.sum_with_one_more(entries, job.release, delta)
-    entries.push(job.release)
-    plain_sum += epsilons[at]
-  }
+  if unnamed.is_empty() { return }  // This saves a search.
+  @add_entries(unnamed, accountant.epsilons_of(releases_of(unnamed), @delta))
+}
 
-  if not unnamed.is_empty() {
-    spent = max(spent, cost_of(entries, plain_sum, budget, delta))
-  }
+fn Ledger.park_restored(edit self, named: [Job]) {
+  proved require @has_room_for(named)
 
-  named = saved.pending.filter(job => job.name is not none)
-  proof jobs.split_by_name(saved.entries, saved.pending)
-  Ledger {
-    name: saved.name,
-    origin,
-    budget,
-    delta,
-    entries,
-    entry_names: names_of(saved.entries) + names_of(unnamed),
-    pending: releases_of(named),
-    pending_names: names_of(named),
-    pending_ids: List.filled_by(named.size, at => at),
-    next_id: named.size,
-    parked_names: Set.of(named.filter_map(job => job.name)),
-    pending_epsilons: accountant.epsilons_of(releases_of(named), delta),
-    spent,
-    plain_sum,
-    steps: entries.sum(entry => i128(entry.steps)),
-    approved,
-  }
+  @add_pending(named, accountant.epsilons_of(releases_of(named), @delta))
+  @parked_names = Set.of(named.filter_map(job => job.name))
 }

@@ -56,9 +56,11 @@ pub spec fn Ledger.is_out(self, job: Name) -> Bool {
   @pending_names.has(job) and not @is_parked(job)
 }
 
+spec fn Ledger.ids(self) -> [Int] { @holds.map(hold => hold.id) }
+
 // Returns the position of the pending job that has the reservation's number, or -1.
 pub spec fn Ledger.place_of(self, reservation: Reservation) -> Int {
-  @pending_ids.find(reservation.id) else -1
+  @holds.find_where(hold => hold.id == reservation.id) else -1
 }
 
 // Whether that's a range of pending jobs, none of which is parked.
@@ -67,8 +69,22 @@ spec fn Ledger.are_out(self, from: Int, to: Int) -> Bool {
     and every at in from..to { not (@pending_names[at] is some(job) and @is_parked(job)) }
 }
 
-spec fn Ledger.is_free(self, name: Name?) -> Bool {
-  not (@entry_names.has(name) or @pending_names.has(name))
+// Whether no job has a name that's in use, here or by another of them.
+spec fn Ledger.has_names_free_for(self, added: [Job]) -> Bool {
+  every name: Name {
+    uses_of(@entry_names, name)
+        + uses_of(@pending_names, name)
+        + uses_of(added.map(job => job.name), name)
+      <= 1
+  }
+}
+
+// Whether the jobs' names are free, and their steps are approved beside all those here.
+spec fn Ledger.has_room_for(self, added: [Job]) -> Bool {
+  @has_names_free_for(added) and every kind: Release {
+    steps_in_releases(@entries + @pending + added.map(job => job.release), kind)
+      <= steps_in_releases(@approved, kind)
+  }
 }
 
 spec fn Ledger.are_epsilons_of(self, releases: [Release], epsilons: [Epsilon]) -> Bool {
@@ -108,7 +124,7 @@ pub spec fn Ledger.could_have_given(self, reservation: Reservation) -> Bool {
 internal spec fn Ledger.has_granted(self, reservation: Reservation, since: Ledger) -> Bool {
   @pending == since.pending + [reservation.release]
     and @pending_names == since.pending_names + [reservation.name]
-    and @pending_ids == since.pending_ids + [reservation.id]
+    and @ids() == since.ids() + [reservation.id]
     and @could_have_given(reservation)
     and @has_record_of(since)
     and identical(@parked_names, since.parked_names)
@@ -120,7 +136,7 @@ pub spec fn Ledger.has_pending_of(self, other: Ledger, without: Int, count: Int)
   0 <= without <= without + count <= other.pending.size
     and identical(@pending, other.pending[..without] + other.pending[without + count..])
     and @pending_names == other.pending_names[..without] + other.pending_names[without + count..]
-    and @pending_ids == other.pending_ids[..without] + other.pending_ids[without + count..]
+    and identical(@holds, other.holds[..without] + other.holds[without + count..])
 }
 
 // Whether the two differ at most in what's pending.
@@ -140,14 +156,14 @@ internal spec fn Ledger.looks_like(self, other: Ledger) -> Bool {
     and @delta == other.delta
     and @pending == other.pending
     and @pending_names == other.pending_names
-    and @pending_ids == other.pending_ids
+    and @holds == other.holds
     and identical(@parked_names, other.parked_names)
     and @approved == other.approved
 }
 
 // Returns the position of the pending job that has the list's first number, or else the end.
 pub spec fn Ledger.place_of_list(self, list: ListReservation) -> Int {
-  @pending_ids.find(list.first_id) else @pending.size
+  @holds.find_where(hold => hold.id == list.first_id) else @pending.size
 }
 
 // Whether the list is from a ledger of this name and origin, and its jobs are pending from there
@@ -156,7 +172,7 @@ pub spec fn Ledger.has_list(self, list: ListReservation, at: Int) -> Bool {
   list.issuer == Issuer { name: @name, origin: @origin }
     and 0 <= at <= @pending.size - list.releases.size
     and every i in 0..list.releases.size {
-      @pending_ids.get(at + i) == list.first_id + i
+      @holds.get(at + i)?.id == list.first_id + i
         and @pending[at + i] == list.releases[i]
         and @pending_names.get(at + i) == some(none)
     }
