@@ -45,7 +45,7 @@ pub unique type Ledger {
   undo: Undo? = none,
 }
   // Every step that has run or may yet run is in one list of releases that fits in the budget. This
-  // doesn't rely on `spent`, which `commit` caps.
+  // doesn't rely on `spent`, which is capped at the budget.
   claim is_within_budget(@approved, @budget, @delta)
   claim every kind: Release {
     steps_in_releases(@entries, kind) + steps_in_releases(@pending, kind)

@@ -8,20 +8,20 @@ pub fn Ledger.needed_for(self, release: Release) -> Epsilon {
   claim @spent <= result <= accountant.sum_of_epsilons(@entries + @pending + [release], @delta)
 
   alone: Epsilon = accountant.tightest([release], @delta)
-  @needed_with(@pending + [release], @pending_epsilons(0, @pending.size) + [alone])
+  @budget_needed(@pending + [release], @pending_epsilons(0, @pending.size) + [alone])
 }
 
-// Returns the epsilon of the entries and these releases, given each one's own. This takes the plain
-// sum from what the ledger has kept, where `accountant.epsilon` would search again for every
-// release.
-fn Ledger.needed_with(self, releases: [Release], epsilons: [Epsilon]) -> Epsilon {
+// Returns the epsilon of the entries and these releases, given each one's own. It's compared with
+// the budget, so the budget doesn't cap it. This takes the plain sum from what the ledger has kept,
+// where `accountant.epsilon` would search again for every release.
+fn Ledger.budget_needed(self, releases: [Release], epsilons: [Epsilon]) -> Epsilon {
   proved require @are_epsilons_of(releases, epsilons)
 
   claim result == @cost_with(releases)
 
   plain_sum = @plain_sum_with(releases, epsilons)
   searched: Epsilon = accountant.tightest(@entries + releases, @delta)
-  max(@spent, min(searched, plain_sum))  // As in `commit`, this only corrects rounding.
+  max(@spent, min(searched, plain_sum))  // These two limits only correct rounding.
 }
 
 // Returns the plain sum of the entries and these releases, given each one's own epsilon.
@@ -42,11 +42,15 @@ fn Ledger.plain_sum_with(self, releases: [Release], epsilons: [Epsilon]) -> Epsi
   plain_sum
 }
 
-// Three bounds are true of the entries: the search's, the plain sum, and the budget, which
-// `reserve` checked for these releases and perhaps more. In exact arithmetic the first is the
-// lowest and never falls, so the other comparisons, here and with `spent`, only keep rounding from
-// showing.
-fn cost_of(entries: [Release], plain_sum: Epsilon, budget: Epsilon, delta: Delta) -> Epsilon {
+// Returns the lowest of three bounds that are true of the entries: the search's, the plain sum, and
+// the budget, which they were granted within. In exact arithmetic the first is the lowest, so the
+// caps only keep rounding from showing. It can't say whether releases fit, since it always fits.
+fn capped_epsilon(
+  entries: [Release],
+  plain_sum: Epsilon,
+  budget: Epsilon,
+  delta: Delta,
+) -> Epsilon {
   searched: Epsilon = accountant.tightest(entries, delta)
   min(searched, min(plain_sum, budget))
 }

@@ -43,7 +43,9 @@ fn Ledger.add_entries(edit self, added: [Job], epsilons: [Epsilon]) {
   @steps += releases.sum(release => i128(release.steps))
   @entries.append(releases)
   @entry_names.append(names_of(added))
-  @spent = max(@spent, cost_of(@entries, @plain_sum, @budget, @delta))
+
+  // In exact arithmetic the epsilon never falls, so this only corrects rounding.
+  @spent = max(@spent, capped_epsilon(@entries, @plain_sum, @budget, @delta))
 }
 
 fn Ledger.pending_job(self, at: Int) -> Job {

@@ -72,7 +72,7 @@ pub fn Ledger.commit_steps(edit self, take reservation: Reservation, steps: Int)
     // The other pending jobs keep their room, since their commits can't be refused.
     uncommitted = @pending[..at] + @pending[at + 1..] + [ran]
     epsilons = @pending_epsilons(0, at) + @pending_epsilons(at + 1, @pending.size) + [alone]
-    needed = @needed_with(uncommitted, epsilons)
+    needed = @budget_needed(uncommitted, epsilons)
     if needed > @budget {
       return :refused(reservation, :over_budget(OverBudget { needed, budget: @budget }))
     }

@@ -10,7 +10,7 @@ pub unique type ListReservation {
   pub readonly releases: List<Release>,
   // The releases' jobs are numbered from here on.
   first_id: Int,
-  issuer: Issuer,
+  mark: Mark,
 } must finish
 
 // Sets aside room for all the releases or for none. Each is a pending job with no name.
@@ -34,7 +34,7 @@ pub fn Ledger.reserve_all(edit self, releases: [Release]) -> ListReservation fai
 
   // An empty list isn't checked, since rounding can leave a full ledger's releases over its budget.
   first_id = if releases.is_empty() { @next_id } else { @grant(jobs.without_names(releases)) }
-  ListReservation { releases, first_id, issuer: @issuer() }
+  ListReservation { releases, first_id, mark: @mark() }
 }
 
 // Records each release of a list that has run, in the list's order. It can't be refused.
@@ -82,7 +82,7 @@ fn Ledger.range_of(self, list: ListReservation) -> (Int, Int) {
 
   from = @holds.find_where(hold => hold.id == list.first_id) else @pending.size
   to = from + list.releases.size
-  if list.issuer == @issuer()
+  if list.mark == @mark()
       and to <= @pending.size
       and @holds[from..to].map(hold => hold.id) == list.ids()
       and @pending[from..to] == list.releases

@@ -9,27 +9,27 @@ pub unique type Reservation {
   // The job's name.
   pub readonly name: Name?,
   id: Int,
-  issuer: Issuer,
+  mark: Mark,
 } must finish
 
 internal type Digest = [u8; 32]
 
 // What a reservation knows its ledger by. A restored ledger has the name and the jobs of the one
 // that saved its text, so only the origin tells those two apart.
-data Issuer { name: Name?, origin: Digest? }
+data Mark { name: Name?, origin: Digest? }
 
-fn Ledger.issuer(self) -> Issuer { Issuer { name: @name, origin: @origin } }
+fn Ledger.mark(self) -> Mark { Mark { name: @name, origin: @origin } }
 
 // Returns where the reservation's job is among the pending ones.
 fn Ledger.position_of(self, reservation: Reservation) -> Int {
   claim result == @place_of(reservation)
-  claim 0 <= result < @pending.size and reservation.issuer == @issuer()
+  claim 0 <= result < @pending.size and reservation.mark == @mark()
   claim @pending[result] == reservation.release and @pending_names[result] == reservation.name
   claim if reservation.name is some(job) { @is_out(job) }
 
-  // A parked job has no reservation out, so this one would be from a ledger with the same issuer.
+  // A parked job has no reservation out, so this one would be from a ledger with the same mark.
   is_parked = reservation.name is some(job) and @parked_names.has(job)
-  if reservation.issuer == @issuer()
+  if reservation.mark == @mark()
       and not is_parked
       and @holds.find_last_where(hold => hold.id == reservation.id) is some(at)
       and @pending_job(at) == Job { name: reservation.name, release: reservation.release } {

@@ -36,10 +36,5 @@ pub fn Ledger.resume(edit self, name: Str) -> Reservation fails NotParked {
 
   if not @parked_names.swap_remove(name) { fail NotParked { name } }
   at = @pending_names.find_where(each => each == name) else panic("a parked job is pending")
-  Reservation {
-    release: @pending[at],
-    name: @pending_names[at],
-    id: @holds[at].id,
-    issuer: @issuer(),
-  }
+  Reservation { release: @pending[at], name: @pending_names[at], id: @holds[at].id, mark: @mark() }
 }

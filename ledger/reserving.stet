@@ -14,7 +14,7 @@ pub fn Ledger.reserve(edit self, release: Release) -> Reservation fails OverBudg
   claim if succeeds { @has_granted(result, since: old self) }
 
   id = @grant([Job { name: none, release }])
-  Reservation { release, name: none, id, issuer: @issuer() }
+  Reservation { release, name: none, id, mark: @mark() }
 }
 
 // Like `reserve`, for a job with a name that no entry or pending release has.
@@ -37,7 +37,7 @@ pub fn Ledger.reserve_as(edit self, name: Str, release: Release) -> Reservation
   if @pending_names.has(job) { fail BadName.already_pending }
   if @entry_names.has(job) { fail BadName.already_committed }
   id = @grant([Job { name: job, release }])
-  Reservation { release, name: job, id, issuer: @issuer() }
+  Reservation { release, name: job, id, mark: @mark() }
 }
 
 // Makes the jobs pending, if they all fit, and returns the first one's number.
@@ -46,7 +46,7 @@ fn Ledger.grant(edit self, wanted: [Job]) -> Int fails OverBudget {
 
   releases = releases_of(wanted)
   epsilons = accountant.epsilons_of(releases, @delta)
-  needed = @needed_with(@pending + releases, @pending_epsilons(0, @pending.size) + epsilons)
+  needed = @budget_needed(@pending + releases, @pending_epsilons(0, @pending.size) + epsilons)
   if needed > @budget { fail OverBudget { needed, budget: @budget } }
   approved = replace(edit @approved, @entries + @pending + releases)
   @undo = Undo { approved, pending_size: @pending.size }

@@ -88,7 +88,7 @@ fn check(saved: Record) -> Checked fails BadRecord {
   entries = releases_of(saved.entries)
   plain_sum = accountant.plain_sum(entries, delta)
   if saved.spent > min(plain_sum, budget) { fail :spent_too_much }
-  if saved.spent < cost_of(entries, plain_sum, budget, delta) { fail :spent_too_little }
+  if saved.spent < capped_epsilon(entries, plain_sum, budget, delta) { fail :spent_too_little }
   Checked { approved, entries, plain_sum }
 }
 

@@ -40,7 +40,8 @@ internal spec fn Ledger.is_restored_from(self, saved: Record) -> Bool {
     and (committed.size > saved.entries.size or @spent == saved.spent)
 }
 
-// Returns the epsilon of the entries and these releases, or `spent` if that's higher.
+// Returns the epsilon of the entries and these releases, or `spent` if that's higher. The budget
+// doesn't cap it.
 pub spec fn Ledger.cost_with(self, releases: [Release]) -> F64 {
   together = @entries + releases
   max(
@@ -114,7 +115,7 @@ pub spec fn Ledger.has_origin(self, origin: Digest?) -> Bool { @origin == origin
 // Whether the reservation is from a ledger of this name and origin, for a job that this one has
 // out.
 pub spec fn Ledger.could_have_given(self, reservation: Reservation) -> Bool {
-  reservation.issuer == Issuer { name: @name, origin: @origin }
+  reservation.mark == Mark { name: @name, origin: @origin }
     and @pending.get(@place_of(reservation)) == reservation.release
     and @pending_names.get(@place_of(reservation)) == some(reservation.name)
     and not (reservation.name is some(job) and @is_parked(job))
@@ -169,7 +170,7 @@ pub spec fn Ledger.place_of_list(self, list: ListReservation) -> Int {
 // Whether the list is from a ledger of this name and origin, and its jobs are pending from there
 // on.
 pub spec fn Ledger.has_list(self, list: ListReservation, at: Int) -> Bool {
-  list.issuer == Issuer { name: @name, origin: @origin }
+  list.mark == Mark { name: @name, origin: @origin }
     and 0 <= at <= @pending.size - list.releases.size
     and every i in 0..list.releases.size {
       @holds.get(at + i)?.id == list.first_id + i
