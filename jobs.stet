@@ -9,16 +9,44 @@ pub fn releases_of(jobs: [Job]) -> List<Release> { jobs.map(job => job.release) 
 
 pub fn names_of(jobs: [Job]) -> List<Name?> { jobs.map(job => job.name) }
 
-pub fn without_names(releases: [Release]) -> List<Job> {
-  releases.map(release => Job { name: none, release })
-}
-
 pub fn jobs_of(job_names: [Name?], releases: [Release]) -> List<Job> {
   proved require job_names.size == releases.size
 
   claim identical(releases_of(result), releases) and names_of(result) == job_names
 
   List.filled_by(releases.size, at => Job { name: job_names[at], release: releases[at] })
+}
+
+// Jobs that are reserved or finished together. A list's releases are lent as they are, since making
+// a Job of each would take a long list half as long again.
+pub type Batch = jobs([Job]) | unnamed([Release])
+
+pub fn Batch.size(self) -> Size {
+  match self {
+    :jobs(jobs) => jobs.size
+    :unnamed(releases) => releases.size
+  }
+}
+
+pub fn Batch.job(self, at: Int) -> Job {
+  match self {
+    :jobs(jobs) => jobs[at]
+    :unnamed(releases) => Job { name: none, release: releases[at] }
+  }
+}
+
+pub fn Batch.releases(self) -> List<Release> {
+  match self {
+    :jobs(jobs) => releases_of(jobs)
+    :unnamed(releases) => releases
+  }
+}
+
+pub fn Batch.names(self) -> List<Name?> {
+  match self {
+    :jobs(jobs) => names_of(jobs)
+    :unnamed(releases) => List.filled(releases.size, none)
+  }
 }
 
 // Returns the first name that two jobs share.

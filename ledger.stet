@@ -5,7 +5,7 @@ part ledger/budget, ledger/ownership, ledger/columns, ledger/specs
 
 import sha256
 import ./accountant { Delta, Epsilon }
-import ./jobs { Job, jobs_of, names_of, releases_of, repeated_name }
+import ./jobs { Batch, Job, jobs_of, names_of, releases_of, repeated_name }
 import ./names { Name, uses_of }
 import ./record { BadRecord, Record }
 import ./refusals { BadCount, BadName, NotParked, OverBudget }

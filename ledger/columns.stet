@@ -11,14 +11,17 @@ data Hold {
 }
 
 // Makes the jobs pending, given each one's own epsilon, and numbers them from `next_id`.
-fn Ledger.add_pending(edit self, added: [Job], epsilons: [Epsilon]) {
-  proved require @has_room_for(added) and @are_epsilons_of(releases_of(added), epsilons)
+fn Ledger.add_pending(edit self, added: Batch, epsilons: [Epsilon]) {
+  proved require @has_room_for(added) and @are_epsilons_of(added.releases(), epsilons)
 
   first_id = @next_id
-  @next_id += added.size
-  @pending.append(releases_of(added))
-  @pending_names.append(names_of(added))
-  @holds.append(List.filled_by(added.size, at => Hold { id: first_id + at, epsilon: epsilons[at] }))
+  @next_id += added.size()
+  @pending.append(added.releases())
+  @pending_names.append(added.names())
+  @holds.append(List.filled_by(added.size(), at => Hold {
+    id: first_id + at,
+    epsilon: epsilons[at],
+  }))
 }
 
 fn Ledger.remove_pending(edit self, from: Int, to: Int) {
@@ -31,18 +34,18 @@ fn Ledger.remove_pending(edit self, from: Int, to: Int) {
 }
 
 // Records the jobs, given each one's own epsilon. This takes one search, however many there are.
-fn Ledger.add_entries(edit self, added: [Job], epsilons: [Epsilon]) {
-  proved require @has_room_for(added) and @are_epsilons_of(releases_of(added), epsilons)
+fn Ledger.add_entries(edit self, added: Batch, epsilons: [Epsilon]) {
+  proved require @has_room_for(added) and @are_epsilons_of(added.releases(), epsilons)
   proved require @undo is none
 
   claim @spent
     == max(old @spent, min(accountant.tightest(@entries, @delta), min(@plain_sum, @budget)))
 
-  releases = releases_of(added)
+  releases = added.releases()
   @plain_sum = @plain_sum_with(releases, epsilons)
   @steps += releases.sum(release => i128(release.steps))
   @entries.append(releases)
-  @entry_names.append(names_of(added))
+  @entry_names.append(added.names())
 
   // In exact arithmetic the epsilon never falls, so this only corrects rounding.
   @spent = max(@spent, capped_epsilon(@entries, @plain_sum, @budget, @delta))

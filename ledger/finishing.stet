@@ -1,4 +1,4 @@
-// Commits or cancels one job.
+// Commits or cancels jobs.
 
 part of ledger
 
@@ -16,11 +16,8 @@ pub fn Ledger.commit(edit self, take reservation: Reservation) {
   claim identical(@parked_names, old @parked_names)
   claim @spent <= max(old @spent, accountant.tightest(@entries, @delta))
 
-  at = @position_of(reservation)
-  Reservation { release, name, .. } = take reservation
-  alone = @holds[at].epsilon
-  @remove_pending(at, at + 1)
-  @add_entries([Job { name, release }], [alone])
+  Reservation { release, name, receipt } = take reservation
+  @commit_jobs(receipt, :jobs([Job { name, release }]))
 }
 
 // Like `commit`, for a job that ran this many steps. Up to the planned number always fit. A job
@@ -61,7 +58,7 @@ pub fn Ledger.commit_steps(edit self, take reservation: Reservation, steps: Int)
   claim identical(@parked_names, old @parked_names)
   claim @spent <= max(old @spent, accountant.tightest(@entries, @delta))
 
-  at = @position_of(reservation)
+  at = @position_of(reservation.receipt, :jobs([reservation.job()]))
   planned = @pending[at]
   ran = Release(planned.rate, planned.noise, steps) catch _ {
     return :refused(reservation, :below_one)
@@ -82,7 +79,7 @@ pub fn Ledger.commit_steps(edit self, take reservation: Reservation, steps: Int)
 
   Reservation { name, .. } = take reservation
   @remove_pending(at, at + 1)
-  @add_entries([Job { name, release: ran }], [alone])
+  @add_entries(:jobs([Job { name, release: ran }]), [alone])
   :committed
 }
 
@@ -95,17 +92,24 @@ pub fn Ledger.cancel(edit self, take reservation: Reservation) {
   claim @has_pending_of(old self, without: place, count: 1)
   claim if place == @pending.size { @has_undone(old self) }
 
-  at = @position_of(reservation)
-  Reservation { .. } = take reservation
-  @withdraw(at, at + 1)
+  Reservation { release, name, receipt } = take reservation
+  @cancel_jobs(receipt, :jobs([Job { name, release }]))
 }
 
-// Cancels the pending jobs in that range.
-fn Ledger.withdraw(edit self, from: Int, to: Int) {
-  proved require @are_out(from, to)
-
-  undo = @undo.take()
+fn Ledger.commit_jobs(edit self, receipt: Receipt, batch: Batch) {
+  from = @position_of(receipt, batch)
+  if batch.size() == 0 { return }
+  to = from + batch.size()
+  epsilons = @pending_epsilons(from, to)
   @remove_pending(from, to)
+  @add_entries(batch, epsilons)
+}
+
+fn Ledger.cancel_jobs(edit self, receipt: Receipt, batch: Batch) {
+  from = @position_of(receipt, batch)
+  if batch.size() == 0 { return }
+  undo = @undo.take()
+  @remove_pending(from, from + batch.size())
   if undo is some(before) and before.pending_size == from and from == @pending.size {
     @approved = before.approved
   }

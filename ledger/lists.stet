@@ -8,9 +8,7 @@ import ../refusals
 // the ledger that it came from.
 pub unique type ListReservation {
   pub readonly releases: List<Release>,
-  // The releases' jobs are numbered from here on.
-  first_id: Int,
-  mark: Mark,
+  receipt: Receipt,
 } must finish
 
 // Sets aside room for all the releases or for none. Each is a pending job with no name.
@@ -32,9 +30,7 @@ pub fn Ledger.reserve_all(edit self, releases: [Release]) -> ListReservation fai
   claim @has_record_of(old self) and identical(@parked_names, old @parked_names)
   claim if succeeds and not releases.is_empty() { @can_undo_to(old self) }
 
-  // An empty list isn't checked, since rounding can leave a full ledger's releases over its budget.
-  first_id = if releases.is_empty() { @next_id } else { @grant(jobs.without_names(releases)) }
-  ListReservation { releases, first_id, mark: @mark() }
+  ListReservation { releases, receipt: @grant(:unnamed(releases)) }
 }
 
 // Records each release of a list that has run, in the list's order. It can't be refused.
@@ -50,12 +46,8 @@ pub fn Ledger.commit_all(edit self, take list: ListReservation) {
   claim @spent <= max(old @spent, accountant.tightest(@entries, @delta))
   claim if releases.is_empty() { identical(self, old self) }
 
-  (from, to) = @range_of(list)
-  ListReservation { .. } = take list
-  if from == to { return }
-  (ran, epsilons) = (jobs.without_names(@pending[from..to]), @pending_epsilons(from, to))
-  @remove_pending(from, to)
-  @add_entries(ran, epsilons)
+  ListReservation { releases: listed, receipt } = take list
+  @commit_jobs(receipt, :unnamed(listed))
 }
 
 // Gives back the room of a list that published nothing.
@@ -69,28 +61,6 @@ pub fn Ledger.cancel_all(edit self, take list: ListReservation) {
   claim if count > 0 and place == @pending.size { @has_undone(old self) }
   claim if count == 0 { identical(self, old self) }
 
-  (from, to) = @range_of(list)
-  ListReservation { .. } = take list
-  if from < to { @withdraw(from, to) }
+  ListReservation { releases: listed, receipt } = take list
+  @cancel_jobs(receipt, :unnamed(listed))
 }
-
-// Returns where the list's jobs start and end among the pending ones. Nothing comes between them,
-// since they were reserved together.
-fn Ledger.range_of(self, list: ListReservation) -> (Int, Int) {
-  claim result.0 == @place_of_list(list) and result.1 == result.0 + list.releases.size
-  claim @has_list(list, at: result.0)
-
-  from = @holds.find_where(hold => hold.id == list.first_id) else @pending.size
-  to = from + list.releases.size
-  if list.mark == @mark()
-      and to <= @pending.size
-      and @holds[from..to].map(hold => hold.id) == list.ids()
-      and @pending[from..to] == list.releases
-      and @pending_names[from..to].all(name => name is none) {
-    return (from, to)
-  }
-
-  panic("this reservation is from another ledger")
-}
-
-fn ListReservation.ids(self) -> List<Int> { List.filled_by(@releases.size, at => @first_id + at) }

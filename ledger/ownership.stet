@@ -2,16 +2,6 @@
 
 part of ledger
 
-// Holds a release's share of the budget. Every path has to pass it to `commit`, `commit_steps`,
-// `cancel` or `park`, on the ledger that it came from.
-pub unique type Reservation {
-  pub readonly release: Release,
-  // The job's name.
-  pub readonly name: Name?,
-  id: Int,
-  mark: Mark,
-} must finish
-
 internal type Digest = [u8; 32]
 
 // What a reservation knows its ledger by. A restored ledger has the name and the jobs of the one
@@ -20,21 +10,28 @@ data Mark { name: Name?, origin: Digest? }
 
 fn Ledger.mark(self) -> Mark { Mark { name: @name, origin: @origin } }
 
-// Returns where the reservation's job is among the pending ones.
-fn Ledger.position_of(self, reservation: Reservation) -> Int {
-  claim result == @place_of(reservation)
-  claim 0 <= result < @pending.size and reservation.mark == @mark()
-  claim @pending[result] == reservation.release and @pending_names[result] == reservation.name
-  claim if reservation.name is some(job) { @is_out(job) }
+// Which ledger granted a reservation or a list, whose jobs are numbered from `first_id` on.
+data Receipt { mark: Mark, first_id: Int }
 
-  // A parked job has no reservation out, so this one would be from a ledger with the same mark.
-  is_parked = reservation.name is some(job) and @parked_names.has(job)
-  if reservation.mark == @mark()
-      and not is_parked
-      and @holds.find_last_where(hold => hold.id == reservation.id) is some(at)
-      and @pending_job(at) == Job { name: reservation.name, release: reservation.release } {
-    return at
-  }
+// Returns where the receipt's jobs start among the pending ones, or panics if this ledger doesn't
+// have them out. Nothing comes between them, since they were reserved together.
+fn Ledger.position_of(self, receipt: Receipt, batch: Batch) -> Int {
+  claim @has_out(receipt, batch, at: result)
 
-  panic("this reservation is from another ledger")
+  from = @holds.partition_point(hold => hold.id < receipt.first_id)
+  is_ours = receipt.mark == @mark()
+    and batch.size() <= @pending.size - from
+    and every i in 0..batch.size() { @is_out_at(from + i, receipt.first_id + i, batch.job(i)) }
+
+  if not is_ours { panic("this reservation is from another ledger") }
+  from
+}
+
+// Two ledgers can have the same mark, so the job is compared too. A parked one has no reservation
+// out, so any that's offered for it is the other ledger's.
+fn Ledger.is_out_at(self, at: Int, id: Int, job: Job) -> Bool {
+  @holds[at].id == id
+    and @pending[at] == job.release
+    and @pending_names[at] == job.name
+    and not (job.name is some(name) and @parked_names.has(name))
 }

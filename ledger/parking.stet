@@ -11,9 +11,9 @@ pub fn Ledger.park(edit self, take reservation: Reservation) {
     other == old reservation.name or @is_parked(other) == (old self).is_parked(other)
   }
 
-  _ = @position_of(reservation)
-  Reservation { name, .. } = take reservation
-  @parked_names.add(name else panic("a reservation with no name can't be parked"))
+  Reservation { release, name, receipt } = take reservation
+  at = @position_of(receipt, :jobs([Job { name, release }]))
+  @parked_names.add(@pending_names[at] else panic("a reservation with no name can't be parked"))
 }
 
 // Returns the names of the parked jobs, in the order that they were reserved.
@@ -36,5 +36,6 @@ pub fn Ledger.resume(edit self, name: Str) -> Reservation fails NotParked {
 
   if not @parked_names.swap_remove(name) { fail NotParked { name } }
   at = @pending_names.find_where(each => each == name) else panic("a parked job is pending")
-  Reservation { release: @pending[at], name: @pending_names[at], id: @holds[at].id, mark: @mark() }
+  Job { name: job, release } = @pending_job(at)
+  Reservation { release, name: job, receipt: Receipt { mark: @mark(), first_id: @holds[at].id } }
 }

@@ -2,6 +2,17 @@
 
 part of ledger
 
+// Holds a release's share of the budget. Every path has to pass it to `commit`, `commit_steps`,
+// `cancel` or `park`, on the ledger that it came from.
+pub unique type Reservation {
+  pub readonly release: Release,
+  // The job's name.
+  pub readonly name: Name?,
+  receipt: Receipt,
+} must finish
+
+fn Reservation.job(self) -> Job { Job { name: @name, release: @release } }
+
 // Sets aside room for a release. Call this before the release runs.
 pub fn Ledger.reserve(edit self, release: Release) -> Reservation fails OverBudget {
   claim succeeds == ((old self).needed_for(release) <= @budget)
@@ -13,8 +24,7 @@ pub fn Ledger.reserve(edit self, release: Release) -> Reservation fails OverBudg
   claim if succeeds { result.release == release and result.name is none }
   claim if succeeds { @has_granted(result, since: old self) }
 
-  id = @grant([Job { name: none, release }])
-  Reservation { release, name: none, id, mark: @mark() }
+  Reservation { release, name: none, receipt: @grant(:unnamed([release])) }
 }
 
 // Like `reserve`, for a job with a name that no entry or pending release has.
@@ -36,21 +46,24 @@ pub fn Ledger.reserve_as(edit self, name: Str, release: Release) -> Reservation
   job = names.given(name) else fail BadName.empty
   if @pending_names.has(job) { fail BadName.already_pending }
   if @entry_names.has(job) { fail BadName.already_committed }
-  id = @grant([Job { name: job, release }])
-  Reservation { release, name: job, id, mark: @mark() }
+  receipt = @grant(:jobs([Job { name: job, release }]))
+  Reservation { release, name: job, receipt }
 }
 
-// Makes the jobs pending, if they all fit, and returns the first one's number.
-fn Ledger.grant(edit self, wanted: [Job]) -> Int fails OverBudget {
+// Makes the jobs pending, if they all fit.
+fn Ledger.grant(edit self, wanted: Batch) -> Receipt fails OverBudget {
   proved require @has_names_free_for(wanted)
 
-  releases = releases_of(wanted)
+  receipt = Receipt { mark: @mark(), first_id: @next_id }
+
+  // An empty list isn't checked, since rounding can leave a full ledger's releases over its budget.
+  if wanted.size() == 0 { return receipt }
+  releases = wanted.releases()
   epsilons = accountant.epsilons_of(releases, @delta)
   needed = @budget_needed(@pending + releases, @pending_epsilons(0, @pending.size) + epsilons)
   if needed > @budget { fail OverBudget { needed, budget: @budget } }
   approved = replace(edit @approved, @entries + @pending + releases)
   @undo = Undo { approved, pending_size: @pending.size }
-  first_id = @next_id
   @add_pending(wanted, epsilons)
-  first_id
+  receipt
 }

@@ -93,15 +93,15 @@ fn check(saved: Record) -> Checked fails BadRecord {
 }
 
 fn Ledger.commit_restored(edit self, unnamed: [Job]) {
-  proved require @has_room_for(unnamed) and @undo is none
+  proved require @has_room_for(:jobs(unnamed)) and @undo is none
 
   if unnamed.is_empty() { return }  // This saves a search.
-  @add_entries(unnamed, accountant.epsilons_of(releases_of(unnamed), @delta))
+  @add_entries(:jobs(unnamed), accountant.epsilons_of(releases_of(unnamed), @delta))
 }
 
 fn Ledger.park_restored(edit self, named: [Job]) {
-  proved require @has_room_for(named)
+  proved require @has_room_for(:jobs(named))
 
-  @add_pending(named, accountant.epsilons_of(releases_of(named), @delta))
+  @add_pending(:jobs(named), accountant.epsilons_of(releases_of(named), @delta))
   @parked_names = Set.of(named.filter_map(job => job.name))
 }

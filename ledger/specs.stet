@@ -61,7 +61,7 @@ spec fn Ledger.ids(self) -> [Int] { @holds.map(hold => hold.id) }
 
 // Returns the position of the pending job that has the reservation's number, or -1.
 pub spec fn Ledger.place_of(self, reservation: Reservation) -> Int {
-  @holds.find_where(hold => hold.id == reservation.id) else -1
+  @holds.find_where(hold => hold.id == reservation.receipt.first_id) else -1
 }
 
 // Whether that's a range of pending jobs, none of which is parked.
@@ -71,19 +71,16 @@ spec fn Ledger.are_out(self, from: Int, to: Int) -> Bool {
 }
 
 // Whether no job has a name that's in use, here or by another of them.
-spec fn Ledger.has_names_free_for(self, added: [Job]) -> Bool {
+spec fn Ledger.has_names_free_for(self, added: Batch) -> Bool {
   every name: Name {
-    uses_of(@entry_names, name)
-        + uses_of(@pending_names, name)
-        + uses_of(added.map(job => job.name), name)
-      <= 1
+    uses_of(@entry_names, name) + uses_of(@pending_names, name) + uses_of(added.names(), name) <= 1
   }
 }
 
 // Whether the jobs' names are free, and their steps are approved beside all those here.
-spec fn Ledger.has_room_for(self, added: [Job]) -> Bool {
+spec fn Ledger.has_room_for(self, added: Batch) -> Bool {
   @has_names_free_for(added) and every kind: Release {
-    steps_in_releases(@entries + @pending + added.map(job => job.release), kind)
+    steps_in_releases(@entries + @pending + added.releases(), kind)
       <= steps_in_releases(@approved, kind)
   }
 }
@@ -115,7 +112,7 @@ pub spec fn Ledger.has_origin(self, origin: Digest?) -> Bool { @origin == origin
 // Whether the reservation is from a ledger of this name and origin, for a job that this one has
 // out.
 pub spec fn Ledger.could_have_given(self, reservation: Reservation) -> Bool {
-  reservation.mark == Mark { name: @name, origin: @origin }
+  reservation.receipt.mark == Mark { name: @name, origin: @origin }
     and @pending.get(@place_of(reservation)) == reservation.release
     and @pending_names.get(@place_of(reservation)) == some(reservation.name)
     and not (reservation.name is some(job) and @is_parked(job))
@@ -125,7 +122,7 @@ pub spec fn Ledger.could_have_given(self, reservation: Reservation) -> Bool {
 internal spec fn Ledger.has_granted(self, reservation: Reservation, since: Ledger) -> Bool {
   @pending == since.pending + [reservation.release]
     and @pending_names == since.pending_names + [reservation.name]
-    and @ids() == since.ids() + [reservation.id]
+    and @ids() == since.ids() + [reservation.receipt.first_id]
     and @could_have_given(reservation)
     and @has_record_of(since)
     and identical(@parked_names, since.parked_names)
@@ -164,17 +161,33 @@ internal spec fn Ledger.looks_like(self, other: Ledger) -> Bool {
 
 // Returns the position of the pending job that has the list's first number, or else the end.
 pub spec fn Ledger.place_of_list(self, list: ListReservation) -> Int {
-  @holds.find_where(hold => hold.id == list.first_id) else @pending.size
+  @holds.find_where(hold => hold.id == list.receipt.first_id) else @pending.size
 }
 
 // Whether the list is from a ledger of this name and origin, and its jobs are pending from there
 // on.
 pub spec fn Ledger.has_list(self, list: ListReservation, at: Int) -> Bool {
-  list.mark == Mark { name: @name, origin: @origin }
+  list.receipt.mark == Mark { name: @name, origin: @origin }
     and 0 <= at <= @pending.size - list.releases.size
     and every i in 0..list.releases.size {
-      @holds.get(at + i)?.id == list.first_id + i
+      @holds.get(at + i)?.id == list.receipt.first_id + i
         and @pending[at + i] == list.releases[i]
         and @pending_names.get(at + i) == some(none)
     }
+}
+
+// Whether the receipt has this ledger's mark, and its jobs are pending from there on, and not
+// parked.
+spec fn Ledger.has_out(self, receipt: Receipt, batch: Batch, at: Int) -> Bool {
+  receipt.mark == Mark { name: @name, origin: @origin }
+    and @are_out(at, at + batch.size())
+    and every i in 0..batch.size() {
+      @holds[at + i].id == receipt.first_id + i
+        and @pending[at + i] == batch.job(i).release
+        and @pending_names[at + i] == batch.job(i).name
+    }
+}
+
+spec fn ListReservation.ids(self) -> [Int] {
+  range_list(@receipt.first_id, @receipt.first_id + @releases.size)
 }
