@@ -1,7 +1,7 @@
 // A record of releases, kept within a budget.
 
 part ledger/reserving, ledger/finishing, ledger/parking, ledger/lists, ledger/saving
-part ledger/budget, ledger/ownership, ledger/columns, ledger/specs
+part ledger/budget, ledger/approval, ledger/ownership, ledger/columns, ledger/specs
 
 import sha256
 import ./accountant { Delta, Epsilon }
@@ -37,11 +37,8 @@ pub unique type Ledger {
   pub readonly plain_sum: Epsilon = 0.0,
   // The sum of the entries' steps. No list of Ints can overflow it.
   pub readonly steps: i128 = 0,
-  // The releases that were last found to fit in the budget together. By rounding, a part of them
-  // may not, so `save` can need them all to show that it's within the budget.
+  // ledger/approval.stet says what these two are for.
   approved: List<Release> = [],
-  // How things stood before the newest reservation, so that cancelling that leaves no trace in the
-  // saved text. It's none once anything has been committed or cancelled.
   undo: Undo? = none,
 }
   // Every step that has run or may yet run is in one list of releases that fits in the budget. This
@@ -83,8 +80,6 @@ pub unique type Ledger {
     @spent >= old @spent and @name == old @name and @budget == old @budget and @delta == old @delta
   }
   claim every method { @origin == old @origin and @next_id >= old @next_id }
-
-data Undo { approved: List<Release>, pending_size: Int }
 
 pub fn Ledger.new(budget: Epsilon, delta: Delta, name: Str? = none) -> Ledger {
   claim result.name == names.given(name) and result.has_origin(none)

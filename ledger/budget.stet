@@ -8,20 +8,34 @@ pub fn Ledger.needed_for(self, release: Release) -> Epsilon {
   claim @spent <= result <= accountant.sum_of_epsilons(@entries + @pending + [release], @delta)
 
   alone: Epsilon = accountant.tightest([release], @delta)
-  @budget_needed(@pending + [release], @pending_epsilons(0, @pending.size) + [alone])
+  @plan([release], [alone]).needed
 }
 
-// Returns the epsilon of the entries and these releases, given each one's own. It's compared with
-// the budget, so the budget doesn't cap it. This takes the plain sum from what the ledger has kept,
-// where `accountant.epsilon` would search again for every release.
-fn Ledger.budget_needed(self, releases: [Release], epsilons: [Epsilon]) -> Epsilon {
-  proved require @are_epsilons_of(releases, epsilons)
+// All the releases that a ledger would hold, and the budget that they need. Unlike `spent`, that
+// isn't capped at the budget.
+data Plan { releases: List<Release>, needed: Epsilon }
 
-  claim result == @cost_with(releases)
+// Plans to add releases, given each one's own epsilon. They may take the place of one pending job.
+// The plain sum comes from the epsilons that are kept, where `accountant.epsilon` would search
+// again for every release.
+fn Ledger.plan(self, added: [Release], epsilons: [Epsilon], instead_of: Int? = none) -> Plan {
+  proved require @are_epsilons_of(added, epsilons)
+  proved require if instead_of is some(at) { 0 <= at < @pending.size }
 
-  plain_sum = @plain_sum_with(releases, epsilons)
-  searched: Epsilon = accountant.tightest(@entries + releases, @delta)
-  max(@spent, min(searched, plain_sum))  // These two limits only correct rounding.
+  spec kept = if instead_of is some(at) { @pending[..at] + @pending[at + 1..] } else { @pending }
+
+  claim identical(result.releases, @entries + kept + added)
+  claim result.needed == @cost_with(kept + added)
+
+  var releases = @entries + @pending + added, own = @pending_epsilons(0, @pending.size) + epsilons
+  if instead_of is some(at) {
+    _ = releases.remove(@entries.size + at)
+    _ = own.remove(at)
+  }
+
+  plain_sum = @plain_sum_with(releases[@entries.size..], own)
+  searched: Epsilon = accountant.tightest(releases, @delta)
+  Plan { releases, needed: max(@spent, min(searched, plain_sum)) }  // These only correct rounding.
 }
 
 // Returns the plain sum of the entries and these releases, given each one's own epsilon.

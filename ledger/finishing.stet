@@ -67,14 +67,15 @@ pub fn Ledger.commit_steps(edit self, take reservation: Reservation, steps: Int)
   alone: Epsilon = accountant.tightest([ran], @delta)
   if steps > planned.steps {
     // The other pending jobs keep their room, since their commits can't be refused.
-    uncommitted = @pending[..at] + @pending[at + 1..] + [ran]
-    epsilons = @pending_epsilons(0, at) + @pending_epsilons(at + 1, @pending.size) + [alone]
-    needed = @budget_needed(uncommitted, epsilons)
-    if needed > @budget {
-      return :refused(reservation, :over_budget(OverBudget { needed, budget: @budget }))
+    plan = @plan([ran], [alone], instead_of: at)
+    if plan.needed > @budget {
+      return :refused(reservation, :over_budget(OverBudget {
+        needed: plan.needed,
+        budget: @budget,
+      }))
     }
 
-    @approved = @entries + uncommitted
+    @approved = plan.releases
   }
 
   Reservation { name, .. } = take reservation
@@ -107,10 +108,5 @@ fn Ledger.commit_jobs(edit self, receipt: Receipt, batch: Batch) {
 
 fn Ledger.cancel_jobs(edit self, receipt: Receipt, batch: Batch) {
   from = @position_of(receipt, batch)
-  if batch.size() == 0 { return }
-  undo = @undo.take()
-  @remove_pending(from, from + batch.size())
-  if undo is some(before) and before.pending_size == from and from == @pending.size {
-    @approved = before.approved
-  }
+  if batch.size() > 0 { @withdraw(from, from + batch.size()) }
 }

@@ -60,10 +60,9 @@ fn Ledger.grant(edit self, wanted: Batch) -> Receipt fails OverBudget {
   if wanted.size() == 0 { return receipt }
   releases = wanted.releases()
   epsilons = accountant.epsilons_of(releases, @delta)
-  needed = @budget_needed(@pending + releases, @pending_epsilons(0, @pending.size) + epsilons)
-  if needed > @budget { fail OverBudget { needed, budget: @budget } }
-  approved = replace(edit @approved, @entries + @pending + releases)
-  @undo = Undo { approved, pending_size: @pending.size }
+  plan = @plan(releases, epsilons)
+  if plan.needed > @budget { fail OverBudget { needed: plan.needed, budget: @budget } }
+  @approve(plan.releases)
   @add_pending(wanted, epsilons)
   receipt
 }
