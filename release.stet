@@ -32,6 +32,12 @@ pub fn Release.new(rate: F64, noise: F64, steps: Int) -> Release fails InvalidRe
   Release { rate, noise, steps }
 }
 
+internal fn Release.with_steps(self, steps: Int) -> Release {
+  proved require steps >= 1
+
+  Release { ..self, steps }
+}
+
 pub spec fn copies(releases: [Release], release: Release) -> Int {
   releases.count(each => each == release)
 }

@@ -38,6 +38,10 @@ fn Ledger.plan(self, added: [Release], epsilons: [Epsilon], instead_of: Int? = n
   Plan { releases, needed: max(@spent, min(searched, plain_sum)) }  // These only correct rounding.
 }
 
+fn Ledger.refusal_of(self, plan: Plan) -> OverBudget? {
+  if plan.needed > @budget { OverBudget { needed: plan.needed, budget: @budget } } else { none }
+}
+
 // Returns the plain sum of the entries and these releases, given each one's own epsilon.
 fn Ledger.plain_sum_with(self, releases: [Release], epsilons: [Epsilon]) -> Epsilon {
   proved require @are_epsilons_of(releases, epsilons)

@@ -58,23 +58,15 @@ pub fn Ledger.commit_steps(edit self, take reservation: Reservation, steps: Int)
   claim identical(@parked_names, old @parked_names)
   claim @spent <= max(old @spent, accountant.tightest(@entries, @delta))
 
+  // This comes first, so that another ledger's reservation panics whatever the count.
   at = @position_of(reservation.receipt, :jobs([reservation.job()]))
-  planned = @pending[at]
-  ran = Release(planned.rate, planned.noise, steps) catch _ {
-    return :refused(reservation, :below_one)
-  }
-
+  if steps < 1 { return :refused(reservation, :below_one) }
+  ran = reservation.release.with_steps(steps)
   alone: Epsilon = accountant.tightest([ran], @delta)
-  if steps > planned.steps {
+  if steps > reservation.release.steps {
     // The other pending jobs keep their room, since their commits can't be refused.
     plan = @plan([ran], [alone], instead_of: at)
-    if plan.needed > @budget {
-      return :refused(reservation, :over_budget(OverBudget {
-        needed: plan.needed,
-        budget: @budget,
-      }))
-    }
-
+    if @refusal_of(plan) is some(refusal) { return :refused(reservation, :over_budget(refusal)) }
     @approved = plan.releases
   }
 

@@ -61,7 +61,7 @@ fn Ledger.grant(edit self, wanted: Batch) -> Receipt fails OverBudget {
   releases = wanted.releases()
   epsilons = accountant.epsilons_of(releases, @delta)
   plan = @plan(releases, epsilons)
-  if plan.needed > @budget { fail OverBudget { needed: plan.needed, budget: @budget } }
+  if @refusal_of(plan) is some(refusal) { fail refusal }
   @approve(plan.releases)
   @add_pending(wanted, epsilons)
   receipt
