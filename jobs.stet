@@ -28,10 +28,11 @@ pub fn Batch.size(self) -> Size {
   }
 }
 
-pub fn Batch.job(self, at: Int) -> Job {
+// Whether the job at that position has this name and release.
+pub fn Batch.has_at(self, at: Int, name: Name?, release: Release) -> Bool {
   match self {
-    :jobs(jobs) => jobs[at]
-    :unnamed(releases) => Job { name: none, release: releases[at] }
+    :jobs(jobs) => jobs[at].name == name and jobs[at].release == release
+    :unnamed(releases) => name is none and releases[at] == release
   }
 }
 

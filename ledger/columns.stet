@@ -51,10 +51,6 @@ fn Ledger.add_entries(edit self, added: Batch, epsilons: [Epsilon]) {
   @spent = max(@spent, capped_epsilon(@entries, @plain_sum, @budget, @delta))
 }
 
-fn Ledger.pending_job(self, at: Int) -> Job {
-  Job { name: @pending_names[at], release: @pending[at] }
-}
-
 fn Ledger.pending_epsilons(self, from: Int, to: Int) -> List<Epsilon> {
   @holds[from..to].map(hold => hold.epsilon)
 }

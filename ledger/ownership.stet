@@ -8,10 +8,12 @@ internal type Digest = [u8; 32]
 // that saved its text, so only the origin tells those two apart.
 data Mark { name: Name?, origin: Digest? }
 
-fn Ledger.mark(self) -> Mark { Mark { name: @name, origin: @origin } }
-
 // Which ledger granted a reservation or a list, whose jobs are numbered from `first_id` on.
 data Receipt { mark: Mark, first_id: Int }
+
+fn Ledger.receipt(self, first_id: Int) -> Receipt {
+  Receipt { mark: Mark { name: @name, origin: @origin }, first_id }
+}
 
 // Returns where the receipt's jobs start among the pending ones, or panics if this ledger doesn't
 // have them out. Nothing comes between them, since they were reserved together.
@@ -19,19 +21,18 @@ fn Ledger.position_of(self, receipt: Receipt, batch: Batch) -> Int {
   claim @has_out(receipt, batch, at: result)
 
   from = @holds.partition_point(hold => hold.id < receipt.first_id)
-  is_ours = receipt.mark == @mark()
+
+  // Two ledgers can have the same mark, so the jobs are compared too. A parked job has no
+  // reservation out, so one that's offered for it is the other ledger's.
+  is_ours = receipt.mark.name == @name
+    and receipt.mark.origin == @origin
     and batch.size() <= @pending.size - from
-    and every i in 0..batch.size() { @is_out_at(from + i, receipt.first_id + i, batch.job(i)) }
+    and every i in 0..batch.size() {
+      @holds[from + i].id == receipt.first_id + i
+        and batch.has_at(i, @pending_names[from + i], @pending[from + i])
+        and not (@pending_names[from + i] is some(job) and @parked_names.has(job))
+    }
 
   if not is_ours { panic("this reservation is from another ledger") }
   from
-}
-
-// Two ledgers can have the same mark, so the job is compared too. A parked one has no reservation
-// out, so any that's offered for it is the other ledger's.
-fn Ledger.is_out_at(self, at: Int, id: Int, job: Job) -> Bool {
-  @holds[at].id == id
-    and @pending[at] == job.release
-    and @pending_names[at] == job.name
-    and not (job.name is some(name) and @parked_names.has(name))
 }

@@ -36,6 +36,5 @@ pub fn Ledger.resume(edit self, name: Str) -> Reservation fails NotParked {
 
   if not @parked_names.swap_remove(name) { fail NotParked { name } }
   at = @pending_names.find_where(each => each == name) else panic("a parked job is pending")
-  Job { name: job, release } = @pending_job(at)
-  Reservation { release, name: job, receipt: Receipt { mark: @mark(), first_id: @holds[at].id } }
+  Reservation { release: @pending[at], name: @pending_names[at], receipt: @receipt(@holds[at].id) }
 }

@@ -54,7 +54,7 @@ pub fn Ledger.reserve_as(edit self, name: Str, release: Release) -> Reservation
 fn Ledger.grant(edit self, wanted: Batch) -> Receipt fails OverBudget {
   proved require @has_names_free_for(wanted)
 
-  receipt = Receipt { mark: @mark(), first_id: @next_id }
+  receipt = @receipt(first_id: @next_id)
 
   // An empty list isn't checked, since rounding can leave a full ledger's releases over its budget.
   if wanted.size() == 0 { return receipt }

@@ -183,8 +183,8 @@ spec fn Ledger.has_out(self, receipt: Receipt, batch: Batch, at: Int) -> Bool {
     and @are_out(at, at + batch.size())
     and every i in 0..batch.size() {
       @holds[at + i].id == receipt.first_id + i
-        and @pending[at + i] == batch.job(i).release
-        and @pending_names[at + i] == batch.job(i).name
+        and @pending[at + i] == batch.releases()[i]
+        and @pending_names[at + i] == batch.names()[i]
     }
 }
 
