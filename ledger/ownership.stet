@@ -19,6 +19,7 @@ fn Ledger.receipt(self, first_id: Int) -> Receipt {
 // have them out. Nothing comes between them, since they were reserved together.
 fn Ledger.position_of(self, receipt: Receipt, batch: Batch) -> Int {
   claim @has_out(receipt, batch, at: result)
+  claim batch.size() == 0 or @holds.find_where(hold => hold.id == receipt.first_id) == result
 
   from = @holds.partition_point(hold => hold.id < receipt.first_id)
 

@@ -53,6 +53,29 @@ internal fn Ledger.from_record(saved: Record, origin: Digest) -> Ledger fails Ba
 
   Checked { approved, entries, plain_sum } = check(saved)
   proof jobs.split_by_name(saved.entries, saved.pending)
+  prove every kind: Release {
+    steps_in_releases(releases_of(saved.entries) + releases_of(saved.pending), kind)
+      <= steps_in_releases(approved, kind)
+  }
+
+  prove every kind: Release {
+    steps_in_releases(entries, kind) <= steps_in_releases(approved, kind)
+  }
+
+  prove every kind: Release {
+    steps_in_releases((saved.entries + saved.pending).map(job => job.release), kind)
+      <= steps_in_releases(approved, kind)
+  }
+
+  unnamed = saved.pending.filter(job => job.name is none)
+  named = saved.pending.filter(job => job.name is not none)
+  prove every kind: Release { steps_in_releases(releases_of(named), kind) >= 0 }
+  prove every kind: Release {
+    steps_in_releases(entries + releases_of(unnamed), kind)
+        + steps_in_releases(releases_of(named), kind)
+      <= steps_in_releases(approved, kind)
+  }
+
   var ledger = Ledger {
     name: saved.name,
     origin,
@@ -66,8 +89,17 @@ internal fn Ledger.from_record(saved: Record, origin: Digest) -> Ledger fails Ba
     approved,
   }
 
-  ledger.commit_restored(saved.pending.filter(job => job.name is none))
-  ledger.park_restored(saved.pending.filter(job => job.name is not none))
+  prove identical(
+    ledger.entries + ledger.pending + Batch.jobs(unnamed).releases(),
+    releases_of(saved.entries) + releases_of(unnamed),
+  )
+  ledger.commit_restored(unnamed)
+  prove identical(ledger.entries, releases_of(saved.entries) + releases_of(unnamed))
+  prove ledger.entry_names == names_of(saved.entries) + names_of(unnamed)
+  prove ledger.pending.is_empty()
+  ledger.park_restored(named)
+  prove identical(ledger.pending, releases_of(named)) and ledger.pending_names == names_of(named)
+  prove every job: Name { ledger.is_parked(job) == ledger.pending_names.has(job) }
   ledger
 }
 
@@ -76,7 +108,15 @@ data Checked { approved: List<Release>, entries: List<Release>, plain_sum: Epsil
 
 // Fails unless some ledger could have saved the record.
 fn check(saved: Record) -> Checked fails BadRecord {
+  spec all = releases_of(saved.entries) + releases_of(saved.pending)
+
   claim succeeds == is_possible(saved)
+  claim all.size <= Size.max_items()
+  claim if succeeds {
+    identical(result.approved, if saved.approved.is_empty() { all } else { saved.approved })
+      and identical(result.entries, releases_of(saved.entries))
+      and identical(result.plain_sum, accountant.sum_of_epsilons(result.entries, saved.delta))
+  }
 
   (budget, delta) = (saved.budget, saved.delta)
   every_job = saved.entries + saved.pending
@@ -95,12 +135,20 @@ fn check(saved: Record) -> Checked fails BadRecord {
 fn Ledger.commit_restored(edit self, unnamed: [Job]) {
   proved require @has_room_for(:jobs(unnamed)) and @undo is none
 
+  claim identical(@entries, old @entries + releases_of(unnamed))
+  claim @entry_names == old @entry_names + names_of(unnamed)
+  claim @spent <= max(old @spent, accountant.tightest(@entries, @delta))
+  claim if unnamed.is_empty() { @spent == old @spent }
+
   if unnamed.is_empty() { return }  // This saves a search.
   @add_entries(:jobs(unnamed), accountant.epsilons_of(releases_of(unnamed), @delta))
 }
 
 fn Ledger.park_restored(edit self, named: [Job]) {
-  proved require @has_room_for(:jobs(named))
+  proved require @has_room_for(:jobs(named)) and @pending.is_empty()
+
+  claim identical(@pending, releases_of(named)) and @pending_names == names_of(named)
+  claim every job: Name { @is_parked(job) == @pending_names.has(job) }
 
   @add_pending(:jobs(named), accountant.epsilons_of(releases_of(named), @delta))
   @parked_names = Set.of(named.filter_map(job => job.name))
