@@ -93,8 +93,25 @@ fn Ledger.commit_jobs(edit self, receipt: Receipt, batch: Batch) {
   from = @position_of(receipt, batch)
   if batch.size() == 0 { return }
   to = from + batch.size()
+
+  // The jobs that become entries are the very ones that stop being pending.
+  prove identical(batch.releases(), @pending[from..to])
+    and batch.names() == @pending_names[from..to]
+
   epsilons = @pending_epsilons(from, to)
   @remove_pending(from, to)
+
+  // So no step or name is counted more often than it was.
+  prove every kind: Release {
+    steps_in_releases(@pending, kind) + steps_in_releases(batch.releases(), kind)
+      == steps_in_releases(old @pending, kind)
+  }
+
+  prove every name: Name {
+    uses_of(@pending_names, name) + uses_of(batch.names(), name)
+      == uses_of(old @pending_names, name)
+  }
+
   @add_entries(batch, epsilons)
 }
 
