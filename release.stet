@@ -49,6 +49,8 @@ pub spec fn Release.is_like(self, other: Release) -> Bool {
 
 // Returns the steps that the releases take at `kind`'s rate and noise multiplier.
 pub spec fn steps_in_releases(releases: [Release], kind: Release) -> Int {
+  claim result >= 0
+
   releases.sum(each => if each.is_like(kind) { each.steps } else { 0 })
 }
 

@@ -54,6 +54,11 @@ pub fn Ledger.reserve_as(edit self, name: Str, release: Release) -> Reservation
 fn Ledger.grant(edit self, wanted: Batch) -> Receipt fails OverBudget {
   proved require @has_names_free_for(wanted)
 
+  spec needed = (old self).cost_with(old @pending + wanted.releases())
+
+  claim succeeds == (wanted.size() == 0 or needed <= @budget)
+  claim if fails OverBudget(refusal) { refusal.needed == needed and refusal.budget == @budget }
+
   receipt = @receipt(first_id: @next_id)
 
   // An empty list isn't checked, since rounding can leave a full ledger's releases over its budget.

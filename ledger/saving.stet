@@ -52,26 +52,12 @@ internal fn Ledger.from_record(saved: Record, origin: Digest) -> Ledger fails Ba
   claim if succeeds { result.is_restored_from(saved) and result.has_origin(origin) }
 
   Checked { approved, entries, plain_sum } = check(saved)
-  proof jobs.split_by_name(saved.entries, saved.pending)
-  prove every kind: Release {
-    steps_in_releases(releases_of(saved.entries) + releases_of(saved.pending), kind)
-      <= steps_in_releases(approved, kind)
-  }
-
-  prove every kind: Release {
-    steps_in_releases(entries, kind) <= steps_in_releases(approved, kind)
-  }
-
-  prove every kind: Release {
-    steps_in_releases((saved.entries + saved.pending).map(job => job.release), kind)
-      <= steps_in_releases(approved, kind)
-  }
-
   unnamed = saved.pending.filter(job => job.name is none)
   named = saved.pending.filter(job => job.name is not none)
-  prove every kind: Release { steps_in_releases(releases_of(named), kind) >= 0 }
+  proof jobs.split_by_name(saved.entries, saved.pending)
   prove every kind: Release {
-    steps_in_releases(entries + releases_of(unnamed), kind)
+    steps_in_releases(entries, kind)
+        + steps_in_releases(releases_of(unnamed), kind)
         + steps_in_releases(releases_of(named), kind)
       <= steps_in_releases(approved, kind)
   }
@@ -89,17 +75,8 @@ internal fn Ledger.from_record(saved: Record, origin: Digest) -> Ledger fails Ba
     approved,
   }
 
-  prove identical(
-    ledger.entries + ledger.pending + Batch.jobs(unnamed).releases(),
-    releases_of(saved.entries) + releases_of(unnamed),
-  )
   ledger.commit_restored(unnamed)
-  prove identical(ledger.entries, releases_of(saved.entries) + releases_of(unnamed))
-  prove ledger.entry_names == names_of(saved.entries) + names_of(unnamed)
-  prove ledger.pending.is_empty()
   ledger.park_restored(named)
-  prove identical(ledger.pending, releases_of(named)) and ledger.pending_names == names_of(named)
-  prove every job: Name { ledger.is_parked(job) == ledger.pending_names.has(job) }
   ledger
 }
 

@@ -80,7 +80,9 @@ spec fn Ledger.has_names_free_for(self, added: Batch) -> Bool {
 // Whether the jobs' names are free, and their steps are approved beside all those here.
 spec fn Ledger.has_room_for(self, added: Batch) -> Bool {
   @has_names_free_for(added) and every kind: Release {
-    steps_in_releases(@entries + @pending + added.releases(), kind)
+    steps_in_releases(@entries, kind)
+        + steps_in_releases(@pending, kind)
+        + steps_in_releases(added.releases(), kind)
       <= steps_in_releases(@approved, kind)
   }
 }
