@@ -5,7 +5,7 @@ import sim
 import tasks
 import ./helpers {
   commit_counted, delta, forged, record_as, refuse_count, reserved, reserved_all, restarted,
-  resume_and_park, training,
+  resume_and_park, resumed, training,
 }
 
 test "a count that a pending list left no room for is taken once the list is cancelled" {
@@ -37,7 +37,7 @@ test "lists and a named job keep their order across a restart" {
   expect after.spent.to_fixed(6) == "0.293217"
 
   unnamed = reserved(edit after, none)
-  commit_counted(edit after, after.resume("jan") catch _ { panic("it's parked") }, 300)
+  commit_counted(edit after, resumed(edit after, "jan"), 300)
   expect after.pending == [training()] and after.pending_names == [none] and after.steps == 502
   expect after.spent.to_fixed(6) == "0.831792" and after.plain_sum.to_fixed(6) == "1.327378"
   after.cancel(take unnamed)

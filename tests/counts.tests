@@ -3,17 +3,13 @@
 import renyi { BadCount, BadName, Ledger, NotParked, OverBudget, Release }
 import ./helpers {
   commit_counted, delta, expect_same, panic_of, record_as, refuse_count, reserved, restarted,
-  resume_and_park, training,
-}
-
-fn training_of(steps: Int) -> Release {
-  Release(0.005, 1.1, steps) catch _ { panic("it's valid") }
+  resume_and_park, resumed, training,
 }
 
 test "a job that's cut short is recorded with the steps that it ran" {
   var ledger = Ledger(3.0, delta)
   commit_counted(edit ledger, reserved(edit ledger, "jan"), 1200)
-  expect ledger.entries == [training_of(1200)] and ledger.entry_names == ["jan"]
+  expect ledger.entries == [training(1200)] and ledger.entry_names == ["jan"]
   expect ledger.spent.to_fixed(6) == "1.008371" and ledger.plain_sum.to_fixed(6) == "1.008371"
   expect ledger.steps == 1200 and ledger.pending.is_empty()
   expect record_as(edit ledger, "jan", training()) fails BadName.already_committed
@@ -46,7 +42,7 @@ test "giving the planned count is the same as committing" {
 test "a job that ran over is recorded too" {
   var ledger = Ledger(3.0, delta)
   commit_counted(edit ledger, reserved(edit ledger, "jan"), 3200)
-  expect ledger.entries == [training_of(3200)] and ledger.spent.to_fixed(6) == "1.433844"
+  expect ledger.entries == [training(3200)] and ledger.spent.to_fixed(6) == "1.433844"
   expect_same(restarted(ledger), ledger)
 }
 
@@ -63,7 +59,7 @@ test "a count below 1 is refused, and leaves the job to finish" {
 
   (unnamed, why) = refuse_count(edit ledger, reserved(edit ledger, none), 0)
   ledger.cancel(take unnamed)
-  expect why == :below_one and ledger.entries == [training_of(1)] and ledger.pending.is_empty()
+  expect why == :below_one and ledger.entries == [training(1)] and ledger.pending.is_empty()
 }
 
 test "a count for one of two equal jobs with no name leaves the other as planned" {
@@ -75,7 +71,7 @@ test "a count for one of two equal jobs with no name leaves the other as planned
   ledger.cancel(take second)
 
   restored = Ledger.restore(text)
-  expect restored.entries == [training_of(1000), training()]
+  expect restored.entries == [training(1000), training()]
   expect restored.spent.to_fixed(6) == "1.594306" and restored.plain_sum.to_fixed(6) == "2.356019"
 }
 
@@ -114,10 +110,10 @@ test "a reservation panics in another ledger, whatever the count" {
 }
 
 test "a job can run over to the budget's last digit, and no further" {
-  var ledger = Ledger(renyi.epsilon([training_of(3200)], delta), delta)
+  var ledger = Ledger(renyi.epsilon([training(3200)], delta), delta)
   count = each(3201, Int.max_value())
   (jan, reason) = refuse_count(edit ledger, reserved(edit ledger, "jan"), count)
-  needed = renyi.epsilon([training_of(count)], delta)
+  needed = renyi.epsilon([training(count)], delta)
   expect reason == :over_budget(OverBudget { needed, budget: ledger.budget })
   commit_counted(edit ledger, take jan, 3200)
   expect ledger.spent == ledger.budget
@@ -129,9 +125,9 @@ test "a job that ran over can't take the room of another that's pending" {
   (jan, reason) = refuse_count(edit ledger, reserved(edit ledger, "jan"), 6000)
   expect reason is :over_budget(refusal) and refusal.needed.to_fixed(6) == "2.434910"
 
-  ledger.cancel(ledger.resume("feb") catch _ { panic("it's parked") })
+  ledger.cancel(resumed(edit ledger, "feb"))
   commit_counted(edit ledger, take jan, 6000)
-  expect ledger.entries == [training_of(6000)] and ledger.spent.to_fixed(6) == "1.963570"
+  expect ledger.entries == [training(6000)] and ledger.spent.to_fixed(6) == "1.963570"
 }
 
 test "a refused count says why" {

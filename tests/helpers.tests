@@ -1,4 +1,4 @@
-// What the tests of names, parking and restarts share.
+// What the tests in this folder share. README.md says what goes here and what goes in test/.
 
 import codec
 import renyi { BadCount, Ledger, ListReservation, Release, Reservation }
@@ -9,10 +9,17 @@ import tasks
 
 pub const delta = 1e-5
 
-// Four of these fit in a budget of 3.
-pub fn training() -> Release {
-  Release(0.005, 1.1, 3000) catch _ { panic("it's valid") }
+// Makes a release that has to be valid. A test can't let a call fail while it holds a reservation,
+// so this and the helpers that reserve, resume and restart all panic instead.
+pub fn valid(rate: F64, noise: F64, steps: Int) -> Release {
+  Release(rate, noise, steps) catch reason { panic("{reason}") }
 }
+
+// Four of these fit in a budget of 3.
+pub fn training(steps: Int = 3000) -> Release { valid(0.005, 1.1, steps) }
+
+// Alone, this has an epsilon of 1.04. Two have 1.51, and three 1.89.
+pub fn long_run(steps: Int = 10_000) -> Release { valid(0.01, 4.0, steps) }
 
 // Reserves a release that has to be granted.
 pub fn reserved(edit ledger: Ledger, name: Str?, release: Release = training()) -> Reservation {
@@ -27,6 +34,10 @@ pub fn reserved(edit ledger: Ledger, name: Str?, release: Release = training()) 
 
 pub fn reserved_all(edit ledger: Ledger, releases: [Release]) -> ListReservation {
   ledger.reserve_all(releases) catch _ { panic("it was refused") }
+}
+
+pub fn resumed(edit ledger: Ledger, name: Str) -> Reservation {
+  ledger.resume(name) catch reason { panic("{reason}") }
 }
 
 pub fn record_as(edit ledger: Ledger, name: Str, release: Release) {
@@ -68,7 +79,9 @@ pub fn expect_same(a: Ledger, b: Ledger) {
   expect a.save() == b.save()
 }
 
-pub fn restarted(ledger: Ledger) -> Ledger { Ledger.restore(ledger.save(), ledger.name) }
+pub fn restarted(ledger: Ledger) -> Ledger {
+  Ledger.restore(ledger.save(), ledger.name) catch reason { panic("{reason}") }
+}
 
 // Changes a saved text, and gives it the right checksum.
 pub fn forged(text: Str, from: Str, to: Str) -> Text {

@@ -2,6 +2,7 @@
 
 import renyi { Ledger, Release }
 import tasks
+import ./helpers { long_run }
 
 shared port Shared = Ledger {
   reserve,
@@ -27,7 +28,7 @@ fn run_job(release: Release, works: Bool) -> Bool {
 
 test "jobs that run at once can't share the same room in the budget"
     with Shared = Ledger(2.0, 1e-5) {
-  release = Release(0.01, 4.0, 10_000)  // Three of these fit.
+  release = long_run()  // Three of these fit.
   simulate(only: [], () => {
     // These fail, and have to give back all that they held.
     expect tasks.map_index(4, _ => run_job(release, works: false)).all(published => not published)
@@ -54,7 +55,7 @@ fn work_on(job: Str, release: Release, is_new: Bool) -> Bool {
 
 test "of the workers that ask for a job at once, only one gets its reservation"
     with Shared = Ledger(2.0, 1e-5) {
-  release = Release(0.01, 4.0, 10_000)
+  release = long_run()
   simulate(only: [], () => {
     for is_new in [true, false, false] {
       expect tasks.map_index(3, _ => work_on("jan", release, is_new)).count(got => got) == 1
@@ -79,12 +80,12 @@ fn run_over(release: Release, steps: Int) -> Bool {
 
 test "of the jobs that run over at once, only one gets the last of the room"
     with Shared = Ledger(2.0, 1e-5) {
-  release = Release(0.01, 4.0, 10_000)  // Three of these leave room for about 3,400 more steps.
+  release = long_run()  // Three of these leave room for about 3,400 more steps.
   simulate(only: [], () => {
     expect tasks.map_index(3, _ => run_over(release, 12_000)).count(taken => taken) == 1
   })
 
-  expect Shared.needed_for(release) == renyi.epsilon([Release(0.01, 4.0, 42_000)], 1e-5)
+  expect Shared.needed_for(release) == renyi.epsilon([long_run(42_000)], 1e-5)
 }
 
 // Returns whether the job published its list.
@@ -97,7 +98,7 @@ fn run_list(releases: [Release], works: Bool) -> Bool {
 
 test "lists that are reserved at once are each granted whole or not at all"
     with Shared = Ledger(2.0, 1e-5) {
-  half = Release(0.01, 4.0, 5000)  // Six of these fit.
+  half = long_run(5000)  // Six of these fit.
   simulate(only: [], () => {
     expect tasks.map_index(3, _ => run_list([half, half], works: false)).all(done => not done)
     expect tasks.map_index(3, _ => run_list(List.filled(4, half), works: true)).count(done => done)

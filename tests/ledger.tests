@@ -3,11 +3,7 @@
 import renyi { Ledger, OverBudget, Release, Reservation }
 import sim
 import tasks
-
-// Alone, this has an epsilon of 1.04. Two have 1.51, and three 1.89.
-fn training() -> Release {
-  Release(0.01, 4.0, 10_000) catch _ { panic("it's valid") }
-}
+import ./helpers { long_run }
 
 fn contents(ledger: Ledger) -> (List<Release>, List<Release>, F64, F64, i128) {
   (ledger.entries, ledger.pending, ledger.spent, ledger.plain_sum, ledger.steps)
@@ -28,35 +24,35 @@ fn record_in_reverse(edit ledger: Ledger, releases: [Release]) {
 
 test "a reservation spends nothing until it's committed" {
   var ledger = Ledger(2.0, 1e-5)
-  reservation = ledger.reserve(training())
-  expect contents(ledger) == ([], [training()], 0.0, 0.0, 0)
+  reservation = ledger.reserve(long_run())
+  expect contents(ledger) == ([], [long_run()], 0.0, 0.0, 0)
   ledger.commit(take reservation)
-  expect ledger.entries == [training()] and ledger.pending.is_empty() and ledger.steps == 10_000
+  expect ledger.entries == [long_run()] and ledger.pending.is_empty() and ledger.steps == 10_000
   expect ledger.spent.is_near(1.0353840019441, 1e-12) and ledger.plain_sum == ledger.spent
 }
 
 test "releases fit in a budget that their plain sum would break" {
   var ledger = Ledger(2.0, 1e-5)
-  for _ in 0..3 { record(edit ledger, training()) }
-  expect ledger.spent == renyi.epsilon([Release(0.01, 4.0, 30_000)], 1e-5)
+  for _ in 0..3 { record(edit ledger, long_run()) }
+  expect ledger.spent == renyi.epsilon([long_run(30_000)], 1e-5)
   expect ledger.spent < 2.0 and ledger.plain_sum > 3.1
 }
 
 test "cancelling leaves the ledger as it was" {
   var ledger = Ledger(2.0, 1e-5)
-  record(edit ledger, training())
+  record(edit ledger, long_run())
   before = contents(ledger)
-  ledger.cancel(ledger.reserve(training()))
+  ledger.cancel(ledger.reserve(long_run()))
   expect contents(ledger) == before
 }
 
 test "a refusal says what was needed, and leaves the ledger as it was" {
   var ledger = Ledger(1.2, 1e-5)
-  record(edit ledger, training())
+  record(edit ledger, long_run())
   before = contents(ledger)
-  needed = renyi.epsilon([training(), training()], 1e-5)
+  needed = renyi.epsilon([long_run(), long_run()], 1e-5)
   refusal: OverBudget? = {
-    record(edit ledger, training())
+    record(edit ledger, long_run())
     none
   } catch e {
     e
@@ -70,18 +66,18 @@ test "a refusal says what was needed, and leaves the ledger as it was" {
 
 test "a pending release holds its room until it's cancelled" {
   var ledger = Ledger(1.2, 1e-5)
-  first = ledger.reserve(training())
-  expect record(edit ledger, training()) fails OverBudget { .. }
+  first = ledger.reserve(long_run())
+  expect record(edit ledger, long_run()) fails OverBudget { .. }
   ledger.cancel(take first)
-  expect record(edit ledger, training()) succeeds
+  expect record(edit ledger, long_run()) succeeds
 }
 
 test "a budget can be spent to the last digit, and no further" {
-  needed = renyi.epsilon([training()], 1e-5)
+  needed = renyi.epsilon([long_run()], 1e-5)
   var exact = Ledger(needed, 1e-5), short = Ledger(needed.nextafter(0.0), 1e-5)
-  record(edit exact, training())
+  record(edit exact, long_run())
   expect exact.spent == needed
-  expect record(edit short, training()) fails OverBudget { .. }
+  expect record(edit short, long_run()) fails OverBudget { .. }
 }
 
 // The search's answer for these two is a few floats above their plain sum.
@@ -168,7 +164,7 @@ test "a ledger that isn't holding a release panics rather than commit or cancel 
   commits = each(true, false)
   expect tasks.isolated(() => {
     var ours = Ledger(2.0, 1e-5), theirs = Ledger(2.0, 1e-5)
-    reservation = theirs.reserve(training())
+    reservation = theirs.reserve(long_run())
     if commits { ours.commit(take reservation) } else { ours.cancel(take reservation) }
   }) fails tasks.StopReport { .. }
 }

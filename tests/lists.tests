@@ -2,13 +2,11 @@
 
 import renyi { Ledger, OverBudget, Release }
 import ./helpers {
-  delta, expect_same, finish_all, panic_of, reserved, reserved_all, restarted, training,
+  delta, expect_same, finish_all, panic_of, reserved, reserved_all, restarted, training, valid,
 }
 
 fn schedule(size: Int) -> List<Release> {
-  List.filled_by(size, at => Release(0.005, 2.0 - F64(at) / F64(size), 1)) catch _ {
-    panic("they're valid")
-  }
+  List.filled_by(size, at => valid(0.005, 2.0 - F64(at) / F64(size), 1))
 }
 
 fn record_all(edit ledger: Ledger, releases: [Release]) {
@@ -71,12 +69,7 @@ test "a list panics in a ledger of another name, or a restored one, though it ha
   expect panic_of(() => {
     var theirs = Ledger(3.0, delta, name: "north")
     list = reserved_all(edit theirs, schedule(size))
-    var ours = if is_restored {
-      restarted(theirs) catch _ { panic("it was refused") }
-    } else {
-      Ledger(3.0, delta, name: "south")
-    }
-
+    var ours = if is_restored { restarted(theirs) } else { Ledger(3.0, delta, name: "south") }
     _own = reserved_all(edit ours, schedule(size))
     finish_all(edit ours, take list, commits)
     panic("it was accepted")

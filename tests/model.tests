@@ -1,7 +1,7 @@
 // Runs generated calls on a ledger and on two plain lists, and compares them after each one.
 
 import renyi { BadCount, Ledger, ListReservation, Name, OverBudget, Release, Reservation }
-import ./helpers { Ending, commit_counted, finish, finish_all, refuse_count }
+import ./helpers { Ending, commit_counted, delta, finish, finish_all, refuse_count, valid }
 
 // With so few kinds, equal releases are often pending at once.
 table Kind       | rate: F64 | noise: F64 | steps: Int {
@@ -12,12 +12,13 @@ table Kind       | rate: F64 | noise: F64 | steps: Int {
   reckless       | 0.5       | 0.5        | 1
 }
 
+fn Kind.release(self) -> Release { valid(@rate, @noise, @steps) }
+
 // A number picks one of the open reservations.
 type Call = reserve(Kind) | commit(u8) | cancel(u8)
 type Calls = List<Call> where it.size <= 24
 
 const budget = 1.0
-const delta = 1e-5
 
 fn pick(edit open: List<Reservation>, number: u8) -> Reservation? {
   if open.is_empty() { none } else { open.remove(Int(number) % open.size) }
@@ -29,7 +30,7 @@ test "the ledger agrees with plain lists" (calls: Calls) {
     spent_before = ledger.spent
     match call {
       :reserve(kind) => {
-        release = Release(kind.rate, kind.noise, kind.steps) catch _ { panic("it's valid") }
+        release = kind.release()
         needed = renyi.epsilon(committed + ledger.pending + [release], delta)
         expect ledger.needed_for(release) == max(needed, ledger.spent)
         fits =
@@ -139,7 +140,7 @@ fn Model.finish(edit self, at: Int, ending: Ending) {
 fn Model.commit_steps(edit self, at: Int, steps: Int) -> BadCount? {
   if steps < 1 { return BadCount.below_one }
   (name, planned) = (@pending[at].name, @pending[at].release)
-  ran = Release(planned.rate, planned.noise, steps) catch _ { panic("it's valid") }
+  ran = valid(planned.rate, planned.noise, steps)
   var after = copy self
   after.finish(at, :cancel)
   needed = renyi.epsilon((after.entries + after.pending).map(job => job.release) + [ran], delta)
@@ -183,7 +184,7 @@ test "the ledger agrees with plain lists of jobs, across parking and restarts" (
     (spent_before, text_before, count) = (ledger.spent, ledger.save(), open.size)
     match step {
       :reserve(label, kind) => {
-        release = Release(kind.rate, kind.noise, kind.steps) catch _ { panic("it's valid") }
+        release = kind.release()
         open.push(
           if label.name is some(name) {
             ledger.reserve_as(name, release)
@@ -220,10 +221,7 @@ test "the ledger agrees with plain lists of jobs, across parking and restarts" (
         expect ledger.save() == text_before
       }
       :reserve_all(kinds) => {
-        releases = kinds.map(kind => Release(kind.rate, kind.noise, kind.steps)) catch _ {
-          panic("they're valid")
-        }
-
+        releases = kinds.map(kind => kind.release())
         lists.push(ledger.reserve_all(releases)) catch _ { expect ledger.save() == text_before }
         expect (lists.size > model.lists.size) == model.reserve_all(releases, list: turn)
       }

@@ -1,11 +1,9 @@
 // Finishes one of two equal jobs that have no names.
 
 import renyi { Ledger, Release, Reservation }
-import ./helpers { commit_counted, delta, finish, reserved, training }
+import ./helpers { commit_counted, delta, finish, reserved, training, valid }
 
-fn other() -> Release {
-  Release(0.01, 4.0, 100) catch _ { panic("it's valid") }
-}
+fn other() -> Release { valid(0.01, 4.0, 100) }
 
 fn reserve_three(edit ledger: Ledger) -> List<Reservation> {
   var open = List<Reservation>()

@@ -4,7 +4,7 @@ import random
 import renyi { Ledger, Release }
 import ../samples { spread }
 import ./helpers {
-  commit_counted, expect_same, finish, forged, record_as, reserved, reserved_all, restarted,
+  commit_counted, expect_same, finish, forged, record_as, reserved, reserved_all, restarted, valid,
 }
 
 const delta = 1.3179527865725364e-06
@@ -13,13 +13,9 @@ const delta = 1.3179527865725364e-06
 const alone = 6.223358538730857
 const together = 6.2233585387308565
 
-fn large() -> Release {
-  Release(0.7003708354456037, 1.7820913434509853, 7) catch _ { panic("it's valid") }
-}
+fn large() -> Release { valid(0.7003708354456037, 1.7820913434509853, 7) }
 
-fn tiny() -> Release {
-  Release(1.7712321351234153e-07, 11.03035595144408, 1) catch _ { panic("it's valid") }
-}
+fn tiny() -> Release { valid(1.7712321351234153e-07, 11.03035595144408, 1) }
 
 // Its one entry only fitted while `tiny` was pending.
 fn full_ledger() -> Ledger {
@@ -67,7 +63,7 @@ test "reserving and then cancelling leaves even that ledger's text as it was" {
 test "so does cancelling a list, and an empty one is granted though the entry is over the budget" {
   var ledger = full_ledger()
   before = ledger.save()
-  list = ledger.reserve_all([tiny(), Release(1e-12, 10.0, 1) catch _ { panic("it's valid") }])
+  list = ledger.reserve_all([tiny(), valid(1e-12, 10.0, 1)])
   ledger.commit_all(reserved_all(edit ledger, []))
   ledger.cancel_all(reserved_all(edit ledger, []))
   ledger.cancel_all(take list)
@@ -129,9 +125,7 @@ test "a budget that's exact to its last digit is restored, however its jobs end"
 }
 
 // Beside `large`, two to five steps of this cost `together`, and one step costs a float more.
-fn faint(steps: Int) -> Release {
-  Release(1e-7, 11.0, steps) catch _ { panic("it's valid") }
-}
+fn faint(steps: Int) -> Release { valid(1e-7, 11.0, steps) }
 
 test "a job that's cut short is taken and restored, though rounding makes it cost more" {
   var ledger = Ledger(together, delta)

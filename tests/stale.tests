@@ -1,7 +1,7 @@
 // A program keeps a reservation from before a restore.
 
 import renyi { Ledger, Reservation }
-import ./helpers { commit_counted, delta, panic_of, reserved, restarted }
+import ./helpers { commit_counted, delta, panic_of, reserved, restarted, resumed }
 
 type Use = commit | count | cancel | park
 
@@ -14,17 +14,13 @@ fn give(edit ledger: Ledger, take reservation: Reservation, use: Use) {
   }
 }
 
-fn restored_from(ledger: Ledger) -> Ledger {
-  restarted(ledger) catch _ { panic("it was refused") }
-}
-
 test "it panics in the restored ledger, though its job was resumed there" {
   use = each(Use.all)
   expect panic_of(() => {
     var before = Ledger(3.0, delta)
     kept = reserved(edit before, "jan")
-    var after = restored_from(before)
-    _resumed = after.resume("jan") catch _ { panic("it's parked") }
+    var after = restarted(before)
+    _own = resumed(edit after, "jan")
     give(edit after, take kept, use)
     panic("it was accepted")
   }) == "this reservation is from another ledger"
@@ -34,7 +30,7 @@ test "with no name, it panics in the restored ledger, though an equal job is pen
   expect panic_of(() => {
     var before = Ledger(3.0, delta)
     kept = reserved(edit before, none)
-    var after = restored_from(before)
+    var after = restarted(before)
     _own = reserved(edit after, none)
     after.cancel(take kept)
     panic("it was accepted")
@@ -44,10 +40,10 @@ test "with no name, it panics in the restored ledger, though an equal job is pen
 test "its own ledger still takes it, and the restored one takes the resumed one" {
   var before = Ledger(3.0, delta)
   kept = reserved(edit before, "jan")
-  var after = restored_from(before)
-  resumed = after.resume("jan") catch _ { panic("it's parked") }
+  var after = restarted(before)
+  own = resumed(edit after, "jan")
   before.cancel(take kept)
-  after.commit(take resumed)
+  after.commit(take own)
   expect before.pending.is_empty() and after.spent.to_fixed(6) == "1.392882"
 }
 
@@ -71,7 +67,7 @@ fn after_restarts(take ledger: Ledger, count: Int) -> Ledger {
   var latest = ledger
   for _ in 0..count {
     latest.commit(reserved(edit latest, none))
-    latest = restored_from(latest)
+    latest = restarted(latest)
   }
 
   latest
@@ -88,7 +84,7 @@ test "no ledger takes a reservation from one that it descends from, whatever bot
   expect panic_of(() => {
     var before = after_restarts(Ledger(100.0, delta, name), earlier)
     before.commit(reserved(edit before, none))
-    var kept = take_out(edit before, jobs), after = after_restarts(restored_from(before), later)
+    var kept = take_out(edit before, jobs), after = after_restarts(restarted(before), later)
     _own = take_out(edit after, jobs)
     give(edit after, kept.remove(Int(chosen) % jobs.size), use)
     panic("it was accepted")
