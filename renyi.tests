@@ -71,7 +71,7 @@ test "the README's example gives the numbers that it shows" {
   expect books.needed_for(training) > books.budget
 }
 
-test "the README's job is committed after a restart" {
+test "each job that `parked` lists can be committed after a restart" {
   var before = Ledger(budget: 3.0, delta: 1e-5, name: "census")
   before.park(before.reserve_as("jan", Release(rate: 0.005, noise: 1.1, steps: 3000)))
   var after = Ledger.restore(before.save(), name: "census")

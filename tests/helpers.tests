@@ -90,11 +90,16 @@ pub fn forged(text: Str, from: Str, to: Str) -> Text {
   "{body}sha256 {codec.hex(sha256.sha256(body))}\n"
 }
 
-pub type Ending = commit | cancel | park
+// A job that's cut short is committed with a tenth of its steps, rounded up.
+pub type Ending = commit | cut_short | cancel | park
 
 pub fn finish(edit ledger: Ledger, take reservation: Reservation, ending: Ending) {
   match ending {
     :commit => ledger.commit(take reservation)
+    :cut_short => {
+      steps = reservation.release.steps.ceil_div(10)
+      commit_counted(edit ledger, take reservation, steps)
+    }
     :cancel => ledger.cancel(take reservation)
     :park => ledger.park(take reservation)
   }

@@ -131,6 +131,13 @@ fn Model.out(self) -> List<Int> {
 fn Model.finish(edit self, at: Int, ending: Ending) {
   match ending {
     :commit => @entries.push(@pending.remove(at))
+    :cut_short => {
+      Job { name, release, .. } = @pending.remove(at)
+      @entries.push(Job {
+        name,
+        release: valid(release.rate, release.noise, (release.steps + 9) / 10),
+      })
+    }
     :cancel => _ = @pending.remove(at)
     :park => @pending[at].is_parked = true
   }

@@ -29,12 +29,7 @@ test "after a count for the first, the others are restored in the order reserved
 test "finishing the first or the last leaves the others in the order reserved" {
   var ledger = Ledger(3.0, delta), open = reserve_three(edit ledger)
   (at, left) = each((0, [other(), training()]), (2, [training(), other()]))
-  if each(true, false) {
-    commit_counted(edit ledger, open.remove(at), 300)
-  } else {
-    finish(edit ledger, open.remove(at), each(:commit, :cancel))
-  }
-
+  finish(edit ledger, open.remove(at), each(:commit, :cut_short, :cancel))
   expect ledger.pending == left
   for job in take open { ledger.cancel(take job) }
 }

@@ -30,7 +30,7 @@ test "a resumed job can be committed, cancelled or parked again" {
   expect feb.release == count and feb.name == "feb" and ledger.parked() == ["jan"]
   ending = each(Ending.all)
   finish(edit ledger, take feb, ending)
-  expect ledger.entries == if ending == :commit { [count] } else { [] }
+  expect ledger.entries == if ending is :commit | :cut_short { [count] } else { [] }
   expect ledger.parked() == if ending == :park { ["jan", "feb"] } else { ["jan"] }
 }
 

@@ -1,27 +1,16 @@
 // A program keeps a reservation from before a restore.
 
 import renyi { Ledger, Reservation }
-import ./helpers { commit_counted, delta, panic_of, reserved, restarted, resumed }
-
-type Use = commit | count | cancel | park
-
-fn give(edit ledger: Ledger, take reservation: Reservation, use: Use) {
-  match use {
-    :commit => ledger.commit(take reservation)
-    :count => commit_counted(edit ledger, take reservation, 300)
-    :cancel => ledger.cancel(take reservation)
-    :park => ledger.park(take reservation)
-  }
-}
+import ./helpers { Ending, delta, finish, panic_of, reserved, restarted, resumed }
 
 test "it panics in the restored ledger, though its job was resumed there" {
-  use = each(Use.all)
+  ending = each(Ending.all)
   expect panic_of(() => {
     var before = Ledger(3.0, delta)
     kept = reserved(edit before, "jan")
     var after = restarted(before)
     _own = resumed(edit after, "jan")
-    give(edit after, take kept, use)
+    finish(edit after, take kept, ending)
     panic("it was accepted")
   }) == "this reservation is from another ledger"
 }
@@ -77,7 +66,7 @@ test "no ledger takes a reservation from one that it descends from, whatever bot
   name: Str?,
   jobs: Jobs,
   chosen: u8,
-  use: Use,
+  ending: Ending,
   earlier: Restarts,
   later: Restarts,
 ) {
@@ -86,7 +75,7 @@ test "no ledger takes a reservation from one that it descends from, whatever bot
     before.commit(reserved(edit before, none))
     var kept = take_out(edit before, jobs), after = after_restarts(restarted(before), later)
     _own = take_out(edit after, jobs)
-    give(edit after, kept.remove(Int(chosen) % jobs.size), use)
+    finish(edit after, kept.remove(Int(chosen) % jobs.size), ending)
     panic("it was accepted")
   }) == "this reservation is from another ledger"
 }
