@@ -1,8 +1,7 @@
 // Fills long ledgers with the built package, and compares each with the same steps taken at once.
 
 import renyi { Ledger, Release }
-
-data Mismatch { spent: F64, expected: F64 }
+import ./checks { check }
 
 fn release_of(kind: Int, steps: Int) -> Release { Release(0.01, 1.0 + F64(kind) / 100.0, steps) }
 
@@ -25,8 +24,7 @@ fn fill(kinds: Int, rounds: Int, planned: Int = 10) {
     merged.push(release_of(kind, 10 * rounds))
   }
 
-  expected = renyi.epsilon(merged, 1e-5)
-  if ledger.spent != expected { fail Mismatch { spent: ledger.spent, expected } }
+  check("spent", ledger.spent, renyi.epsilon(merged, 1e-5))
   Console.print("{ledger.entries.size} releases of {kinds} kinds cost {ledger.spent}")
 }
 

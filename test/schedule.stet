@@ -1,9 +1,7 @@
 // Times and checks recording long lists of releases with the built package.
 
 import renyi { Ledger, OverBudget, Release }
-
-data Untrue { rule: Text }
-data TooSlow { releases: Int, took: Duration }
+import ./checks { check, timed }
 
 fn schedule(size: Int) -> List<Release> {
   List.filled_by(size, at => Release(0.005, 2.0 - F64(at) / F64(size), 1))
@@ -14,23 +12,17 @@ fn schedule(size: Int) -> List<Release> {
 fn record(edit ledger: Ledger, releases: [Release]) {
   asked = Clock.monotonic()
   expected = renyi.epsilon(ledger.entries + releases, 1e-5)
-  start = Clock.monotonic()
-  limit = (start - asked) * 10 + 3s
-  ledger.commit_all(ledger.reserve_all(releases))
-  took = Clock.monotonic() - start
-  Console.print("{releases.size} releases took {took}")
-  if took > limit { fail TooSlow { releases: releases.size, took } }
-  check(ledger.spent == expected, "spent is the entries' epsilon")
-}
-
-fn check(holds: Bool, rule: Str) {
-  if not holds { fail Untrue { rule } }
+  limit = (Clock.monotonic() - asked) * 10 + 3s
+  timed("{releases.size} releases", () => ledger.commit_all(ledger.reserve_all(releases)), limit)
+  check("spent", ledger.spent, expected)
 }
 
 fn check_recorded(ledger: Ledger) {
-  check(ledger.entries == schedule(2000) and ledger.pending.is_empty(), "each step is an entry")
-  check(ledger.steps == 2000 and ledger.spent.to_fixed(6) == "1.058444", "the totals are right")
-  check(ledger.plain_sum.to_fixed(6) == "737.698954", "the plain sum is right")
+  check("each step is an entry", ledger.entries == schedule(2000), true)
+  check("the pending jobs", ledger.pending.size, 0)
+  check("the steps", ledger.steps, 2000)
+  check("spent", ledger.spent.to_fixed(6), "1.058444")
+  check("the plain sum", ledger.plain_sum.to_fixed(6), "737.698954")
 }
 
 fn restore_before_commit() {
@@ -38,10 +30,11 @@ fn restore_before_commit() {
   list = ledger.reserve_all(schedule(2000))
   (pending, spent, text) = (ledger.pending.size, ledger.spent, ledger.save())
   ledger.commit_all(take list)
-  check(pending == 2000 and spent == 0.0, "a reserved list is pending, and spends nothing")
+  check("the jobs of a reserved list", pending, 2000)
+  check("spent by a reserved list", spent, 0.0)
   restored = Ledger.restore(text)
   check_recorded(restored)
-  check(restored.save() == ledger.save(), "restoring commits a list to the last digit")
+  check("the text after restoring commits a list", restored.save(), ledger.save())
 }
 
 fn refuse() {
@@ -51,8 +44,8 @@ fn refuse() {
     needed = refusal.needed
   }
 
-  check(needed.to_fixed(6) == "1.058444", "a refusal gives the epsilon needed")
-  check(ledger.save() == before, "a refusal changes nothing")
+  check("needed by a refused list", needed.to_fixed(6), "1.058444")
+  check("the text after a refusal", ledger.save(), before)
 }
 
 fn cancel_between_jobs() {
@@ -72,10 +65,11 @@ fn cancel_between_jobs() {
   (after, entries) = (ledger.save(), ledger.entries.size)
   for job in take later { ledger.cancel(take job) }
 
-  check(needed.to_fixed(6) == "2.975051", "a pending list holds its room")
-  check(names == ["jan", none, none, none], "the other jobs are left in order")
-  check(releases == List.filled(4, training) and entries == 0, "a cancelled list leaves nothing")
-  check(after == before, "an empty list changes nothing")
+  check("needed beside a pending list", needed.to_fixed(6), "2.975051")
+  check("the other jobs are left in order", names == ["jan", none, none, none], true)
+  check("a cancelled list leaves no job", releases == List.filled(4, training), true)
+  check("the entries after a cancelled list", entries, 0)
+  check("the text after an empty list", after, before)
 }
 
 fn main() {
