@@ -3,7 +3,7 @@
 //
 //     var ledger = Ledger(budget: 3.0, delta: 1e-5)
 //     reservation = ledger.reserve(Release(rate: 0.005, noise: 1.1, steps: 3000))
-//     if job_published() { ledger.commit(take reservation) } else { ledger.cancel(take reservation) }
+//     if job_ran() { ledger.commit(take reservation) } else { ledger.cancel(take reservation) }
 //     Console.print("epsilon is {ledger.spent}")
 
 pub module

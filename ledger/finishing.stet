@@ -76,7 +76,8 @@ pub fn Ledger.commit_steps(edit self, take reservation: Reservation, steps: Int)
   :committed
 }
 
-// Gives back the room of a release that published nothing.
+// Gives back the room of a release that published nothing. One that was dropped because of its
+// results has to be committed instead.
 pub fn Ledger.cancel(edit self, take reservation: Reservation) {
   spec place = (old self).place_of(old reservation)
 
