@@ -1,6 +1,9 @@
 // A record of releases, kept within a budget.
 
+// These have the calls that a user makes.
 part ledger/reserving, ledger/finishing, ledger/parking, ledger/lists, ledger/saving
+
+// These have what those calls share.
 part ledger/budget, ledger/approval, ledger/ownership, ledger/columns, ledger/specs
 
 import sha256

@@ -1,5 +1,6 @@
 // Callers read the jobs' releases and names as separate lists, so that's how a ledger keeps them.
-// Only the functions here change those lists. The rest of the ledger hands them whole jobs.
+// A list of whole jobs beside those would only be more to move whenever one finishes. Only the
+// functions here change the lists, and the rest of the ledger hands them whole jobs.
 
 part of ledger
 

@@ -2,8 +2,6 @@
 
 part of ledger
 
-import ../refusals
-
 // Holds a list's share of the budget. Every path has to pass it to `commit_all` or `cancel_all`, on
 // the ledger that it came from.
 pub unique type ListReservation {
@@ -18,7 +16,6 @@ pub fn Ledger.reserve_all(edit self, releases: [Release]) -> ListReservation fai
   claim succeeds == (releases.is_empty() or needed <= @budget)
   claim if fails or releases.is_empty() { identical(self, old self) }
   claim if fails OverBudget(refusal) { refusal.needed == needed and refusal.budget == @budget }
-
   claim if succeeds {
     identical(result.releases, releases)
       and identical(@pending, old @pending + releases)

@@ -88,6 +88,8 @@ fn check(saved: Record) -> Checked fails BadRecord {
   spec all = releases_of(saved.entries) + releases_of(saved.pending)
 
   claim succeeds == is_possible(saved)
+
+  // A caller needs this to use `is_possible`, even on a failure.
   claim all.size <= Size.max_items()
   claim if succeeds {
     identical(result.approved, if saved.approved.is_empty() { all } else { saved.approved })
