@@ -7,26 +7,30 @@ pub fn Ledger.needed_for(self, release: Release) -> Epsilon {
   claim result == @cost_with(@pending + [release])
   claim @spent <= result <= accountant.sum_of_epsilons(@entries + @pending + [release], @delta)
 
-  alone: Epsilon = accountant.tightest([release], @delta)
-  @plan([release], [alone]).needed
+  @plan([release]).needed
 }
 
-// All the releases that a ledger would hold, and the budget that they need. Unlike `spent`, that
-// isn't capped at the budget.
-data Plan { releases: List<Release>, needed: Epsilon }
+data Plan {
+  // All the releases that the ledger would hold.
+  releases: List<Release>,
+  // The budget that they need. Unlike `spent`, this isn't capped at the budget.
+  needed: Epsilon,
+  // Each added release's own epsilon.
+  epsilons: List<Epsilon>,
+}
 
-// Plans to add releases, given each one's own epsilon. They may take the place of one pending job.
-// The plain sum comes from the epsilons that are kept, where `accountant.epsilon` would search
-// again for every release.
-fn Ledger.plan(self, added: [Release], epsilons: [Epsilon], instead_of: Int? = none) -> Plan {
-  proved require @are_epsilons_of(added, epsilons)
+// Plans to add releases, which may take the place of one pending job. The plain sum comes from the
+// epsilons that are kept, where `accountant.epsilon` would search again for every release.
+fn Ledger.plan(self, added: [Release], instead_of: Int? = none) -> Plan {
   proved require if instead_of is some(at) { 0 <= at < @pending.size }
 
   spec kept = if instead_of is some(at) { @pending[..at] + @pending[at + 1..] } else { @pending }
 
   claim identical(result.releases, @entries + kept + added)
   claim result.needed == @cost_with(kept + added)
+  claim @are_epsilons_of(added, result.epsilons)
 
+  epsilons = accountant.epsilons_of(added, @delta)
   var releases = @entries + @pending + added, own = @pending_epsilons(0, @pending.size) + epsilons
   if instead_of is some(at) {
     _ = releases.remove(@entries.size + at)
@@ -35,7 +39,8 @@ fn Ledger.plan(self, added: [Release], epsilons: [Epsilon], instead_of: Int? = n
 
   plain_sum = @plain_sum_with(releases[@entries.size..], own)
   searched: Epsilon = accountant.tightest(releases, @delta)
-  Plan { releases, needed: max(@spent, min(searched, plain_sum)) }  // These only correct rounding.
+  needed = max(@spent, min(searched, plain_sum))  // These two limits only correct rounding.
+  Plan { releases, needed, epsilons }
 }
 
 fn Ledger.refusal_of(self, plan: Plan) -> OverBudget? {

@@ -62,12 +62,14 @@ pub fn Ledger.commit_steps(edit self, take reservation: Reservation, steps: Int)
   at = @position_of(reservation.receipt, :jobs([reservation.job()]))
   if steps < 1 { return :refused(reservation, :below_one) }
   ran = reservation.release.with_steps(steps)
-  alone: Epsilon = accountant.tightest([ran], @delta)
-  if steps > reservation.release.steps {
+  alone: Epsilon = if steps <= reservation.release.steps {
+    accountant.tightest([ran], @delta)
+  } else {
     // The other pending jobs keep their room, since their commits can't be refused.
-    plan = @plan([ran], [alone], instead_of: at)
+    plan = @plan([ran], instead_of: at)
     if @refusal_of(plan) is some(refusal) { return :refused(reservation, :over_budget(refusal)) }
     @approved = plan.releases
+    plan.epsilons[0]
   }
 
   Reservation { name, .. } = take reservation

@@ -27,7 +27,13 @@ pub fn Ledger.reserve_all(edit self, releases: [Release]) -> ListReservation fai
   claim @has_record_of(old self) and identical(@parked_names, old @parked_names)
   claim if succeeds and not releases.is_empty() { @can_undo_to(old self) }
 
-  ListReservation { releases, receipt: @grant(:unnamed(releases)) }
+  // An empty list isn't checked, since rounding can leave a full ledger's releases over its budget.
+  if releases.is_empty() {
+    return ListReservation { releases, receipt: @receipt(@next_id) }
+  }
+
+  plan = @plan(releases)
+  ListReservation { releases, receipt: @grant(:unnamed(releases), plan) }
 }
 
 // Records each release of a list that has run, in the list's order. It can't be refused.

@@ -24,7 +24,10 @@ pub fn Ledger.reserve(edit self, release: Release) -> Reservation fails OverBudg
   claim if succeeds { result.release == release and result.name is none }
   claim if succeeds { @has_granted(result, since: old self) }
 
-  Reservation { release, name: none, receipt: @grant(:unnamed([release])) }
+  plan = @plan([release])
+  receipt = @grant(:unnamed([release]), plan)
+  prove @pending == old @pending + [release] and @pending_names == old @pending_names + [none]
+  Reservation { release, name: none, receipt }
 }
 
 // Like `reserve`, for a job with a name that no entry or pending release has.
@@ -46,28 +49,31 @@ pub fn Ledger.reserve_as(edit self, name: Str, release: Release) -> Reservation
   job = names.given(name) else fail BadName.empty
   if @pending_names.has(job) { fail BadName.already_pending }
   if @entry_names.has(job) { fail BadName.already_committed }
-  receipt = @grant(:jobs([Job { name: job, release }]))
+  plan = @plan([release])
+  receipt = @grant(:jobs([Job { name: job, release }]), plan)
+  prove @pending == old @pending + [release] and @pending_names == old @pending_names + [job]
+  prove not @is_parked(job)
   Reservation { release, name: job, receipt }
 }
 
-// Makes the jobs pending, if they all fit.
-fn Ledger.grant(edit self, wanted: Batch) -> Receipt fails OverBudget {
-  proved require @has_names_free_for(wanted)
+// Makes the jobs pending, if the plan to add them fits in the budget.
+fn Ledger.grant(edit self, wanted: Batch, take plan: Plan) -> Receipt fails OverBudget {
+  proved require @has_names_free_for(wanted) and @is_plan_for(plan, wanted.releases())
 
-  spec needed = (old self).cost_with(old @pending + wanted.releases())
+  claim if succeeds { @has_record_of(old self) and @can_undo_to(old self) }
+  claim if succeeds and wanted.size() == 1 {
+    @ids() == (old self).ids() + [result.first_id]
+      and @holds.find_where(hold => hold.id == result.first_id) == old @pending.size
+  }
 
-  claim succeeds == (wanted.size() == 0 or needed <= @budget)
-  claim if fails OverBudget(refusal) { refusal.needed == needed and refusal.budget == @budget }
+  claim if succeeds {
+    identical(@pending, old @pending + wanted.releases())
+      and @pending_names == old @pending_names + wanted.names()
+  }
 
-  receipt = @receipt(first_id: @next_id)
-
-  // An empty list isn't checked, since rounding can leave a full ledger's releases over its budget.
-  if wanted.size() == 0 { return receipt }
-  releases = wanted.releases()
-  epsilons = accountant.epsilons_of(releases, @delta)
-  plan = @plan(releases, epsilons)
   if @refusal_of(plan) is some(refusal) { fail refusal }
+  receipt = @receipt(first_id: @next_id)
   @approve(plan.releases)
-  @add_pending(wanted, epsilons)
+  @add_pending(wanted, plan.epsilons)
   receipt
 }

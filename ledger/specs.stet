@@ -93,6 +93,12 @@ spec fn Ledger.are_epsilons_of(self, releases: [Release], epsilons: [Epsilon]) -
   }
 }
 
+spec fn Ledger.is_plan_for(self, plan: Plan, added: [Release]) -> Bool {
+  identical(plan.releases, @entries + @pending + added)
+    and plan.needed == @cost_with(@pending + added)
+    and @are_epsilons_of(added, plan.epsilons)
+}
+
 // Whether cancelling the jobs that the other lacks would bring back what it had approved.
 pub spec fn Ledger.can_undo_to(self, other: Ledger) -> Bool {
   @undo is some(before)
