@@ -54,7 +54,7 @@ notice if you break one of these rules.
 
 - **Each step has to sample every record independently.** Fixed or shuffled batches don't, and can
   cost many times what the ledger shows. Where a record affects just one batch in each epoch, use a
-  rate of 1 and a step for each epoch. The run above is 15 epochs and costs 1.39. With fixed batches
+  rate of 1 and a step for each epoch. One run above is 15 epochs and costs 1.39. With fixed batches
   it's `Release(rate: 1.0, noise: 1.1, steps: 15)`, which costs 21.90.
 - **The noise's standard deviation has to be `noise` times the L2 sensitivity.**
 - **Don't choose a release's settings from earlier releases' outputs.** The order is chosen afresh for
